@@ -1,0 +1,42 @@
+// The lines that a client and the server exchange. README.md describes them.
+
+pub const max_line_size = 8192
+
+const name_characters =
+  ascii_set_where(c => c is 'a'..='z' | 'A'..='Z' | '0'..='9' | '-' | '_' | '.' | ':')
+
+// What the client calls one of its links, which the summary repeats.
+pub type LinkName = Text where 1 <= it.size <= 64 and it.bytes.all(c => name_characters.has(c))
+
+// How many bytes the client can hold, counted from the first one that it's missing.
+pub type Buffer = Int where it >= 1
+
+// The first line on a connection.
+pub type Request = get(link: LinkName, buffer: Buffer, path: Text)
+
+// Why the server ends a connection without a summary.
+pub table Refusal | reason: Str {
+  bad_request     | "bad request"
+  no_such_file    | "no such file"
+  unreadable      | "can't read file"
+  full            | "server full"
+  shutting_down   | "shutting down"
+  timed_out       | "timed out"
+}
+
+pub fn Refusal.line(self) -> Text { "error {@reason}\n" }
+
+pub fn parse_request(line: [u8]) -> Request? {
+  (verb, arguments) = (try line.utf8()).cut(' ')
+  (name, rest) = (try arguments).cut(' ')
+  link = try LinkName.of(name)
+  match verb {
+    "get" => {
+      (buffer, path) = (try rest).cut(' ')
+      :get(link, try Buffer.of(try buffer.parse_digits(10)), try path)
+    }
+    else => none
+  }
+}
+
+pub fn greeting(id: Str, file_size: Size) -> Text { "download {id} {file_size}\n" }

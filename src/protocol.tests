@@ -1,0 +1,17 @@
+expect parse_request("get dsl 4096 maps/north field.tif")
+  == :get("dsl", 4096, "maps/north field.tif")
+
+test "a malformed request is refused" {
+  line = each(
+    "",
+    "get",
+    "get dsl 4096",
+    "get dsl 0 a",
+    "get dsl -1 a",
+    "get dsl 99999999999999999999 a",
+    "get  4096 a",
+    "get d\rl 4096 a",
+    "put dsl 4096 a",
+  )
+  expect parse_request(line) is none
+}
