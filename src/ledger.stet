@@ -1,0 +1,109 @@
+// Which pieces the client has confirmed, and which link gets the credit for them.
+import ./layout { Layout }
+
+// The bytes that the client has confirmed on one link.
+pub data Credit {
+  useful: Size = 0,     // those that no link had confirmed before
+  duplicate: Size = 0,  // the rest
+}
+
+pub type Ledger {
+  pub readonly layout: Layout,
+  // The first piece that hasn't been confirmed.
+  pub readonly gap: Size = 0,
+  // The size of each confirmed piece beyond the gap.
+  early: Map<Size, Size> = Map(),
+  pub readonly credits: List<Credit> = [],
+}
+  claim @gap <= @layout.piece_count and are_pieces_from(@layout, @gap + 1, @early)
+  // The links' useful bytes add up to exactly the bytes that the client has.
+  claim @credits.sum(credit => credit.useful) == @layout.start(@gap) + @early.values().sum()
+
+pub spec fn size_of(layout: Layout, piece: Size) -> Int {
+  if piece < layout.piece_count { layout.start(piece + 1) - layout.start(piece) } else { 0 }
+}
+
+spec fn are_pieces_from(layout: Layout, first: Int, sizes: Map<Size, Size>) -> Bool {
+  every piece, size in sizes {
+    first <= piece < layout.piece_count and size == size_of(layout, piece)
+  }
+}
+
+pub fn Ledger.new(layout: Layout) -> Ledger { Ledger { layout } }
+
+pub fn Ledger.add_link(edit self) { @credits.push(Credit {}) }
+
+pub fn Ledger.is_confirmed(self, piece: Size) -> Bool { piece < @gap or @early.has(piece) }
+
+pub fn Ledger.is_complete(self) -> Bool {
+  claim result == every piece in 0..@layout.piece_count { @is_confirmed(piece) }
+  claim if result { @credits.sum(credit => credit.useful) == @layout.file_size }
+
+  prove not @is_confirmed(@gap)
+  @gap == @layout.piece_count
+}
+
+// The first piece that can't be sent yet, because the client has no room for it.
+pub fn Ledger.window_end(self) -> Size {
+  claim @layout.start(result) - @layout.start(@gap) <= @layout.buffer
+
+  // There's always room for the piece that the client is waiting for.
+  claim @is_complete() or result > @gap
+
+  min(@gap + @layout.window, @layout.piece_count)
+}
+
+pub fn Ledger.confirm(edit self, link: Size, piece: Size) {
+  require link < @credits.size and piece < @layout.piece_count
+
+  claim every other: Size {
+    @is_confirmed(other) == (other == piece or (old self).is_confirmed(other))
+  }
+
+  claim @layout == old @layout and @gap >= old @gap and @credits.size == old @credits.size
+
+  // The first link to confirm a piece gets the credit, and any later copy is a duplicate.
+  claim @credits[link].useful - (old @credits)[link].useful
+    == if (old self).is_confirmed(piece) { 0 } else { size_of(@layout, piece) }
+  claim @credits[link].duplicate - (old @credits)[link].duplicate
+    == if (old self).is_confirmed(piece) { size_of(@layout, piece) } else { 0 }
+  claim every other in 0..@credits.size {
+    other == link or @credits[other] == (old @credits)[other]
+  }
+
+  size = @layout.range(piece).size()
+  if @is_confirmed(piece) {
+    @credits[link].duplicate += size
+    return
+  }
+
+  @credits[link].useful += size
+  @early[piece] = size
+  @gap = close_gap(@layout, @gap, edit @early)
+}
+
+// Removes the pieces that follow on from `gap` without a hole, and returns the new gap.
+fn close_gap(layout: Layout, gap: Size, edit early: Map<Size, Size>) -> Size {
+  proved require gap <= layout.piece_count and are_pieces_from(layout, gap, early)
+  claim gap <= result <= layout.piece_count and are_pieces_from(layout, result + 1, early)
+  claim layout.start(result) + early.values().sum()
+    == layout.start(gap) + (old early).values().sum()
+  claim every piece: Size {
+    (old early).has(piece) == (gap <= piece < result or early.has(piece))
+  }
+
+  var next = gap
+  while early.has(next) {
+    invariant gap <= next <= layout.piece_count and are_pieces_from(layout, next, early)
+    invariant layout.start(next) + early.values().sum()
+      == layout.start(gap) + (old early).values().sum()
+    invariant every piece: Size {
+      (old early).has(piece) == (gap <= piece < next or early.has(piece))
+    }
+
+    _ = early.swap_remove(next)
+    next += 1
+  }
+
+  next
+}
