@@ -14,14 +14,19 @@ pub type Buffer = Int where it >= 1
 // The first line on a connection.
 pub type Request = get(link: LinkName, buffer: Buffer, path: Text)
 
+// What became of the bytes that were sent on one link.
+pub data Contribution { link: LinkName, useful: Size, duplicate: Size, unconfirmed: Size }
+
 // Why the server ends a connection without a summary.
-pub table Refusal | reason: Str {
-  bad_request     | "bad request"
-  no_such_file    | "no such file"
-  unreadable      | "can't read file"
-  full            | "server full"
-  shutting_down   | "shutting down"
-  timed_out       | "timed out"
+pub table Refusal  | reason: Str {
+  bad_request      | "bad request"
+  bad_confirmation | "bad confirmation"
+  too_many_links   | "too many links"
+  no_such_file     | "no such file"
+  unreadable       | "can't read file"
+  full             | "server full"
+  shutting_down    | "shutting down"
+  timed_out        | "timed out"
 }
 
 pub fn Refusal.line(self) -> Text { "error {@reason}\n" }

@@ -1,0 +1,185 @@
+// One download and its rules. It uses no port: the caller passes the time, and does the sending.
+import ./layout { Layout, Range }
+import ./ledger { Ledger }
+import ./link { Flight, Link }
+import ./protocol { Buffer, Contribution, LinkName, Refusal }
+import ./schedule
+
+const max_links = 32
+
+// A connection's place in a download.
+pub data Seat { link: Size, connection: Size }
+
+pub type Download { pub readonly ledger: Ledger, pub readonly links: List<Link> = [] }
+  claim @links.size == @ledger.credits.size
+  // No link ever holds a piece that the client has no room for.
+  claim every link in @links {
+    every flight in link.flights { fits(@ledger, flight.piece) }
+  }
+
+spec fn fits(ledger: Ledger, piece: Int) -> Bool {
+  piece < ledger.layout.piece_count and piece < ledger.gap + ledger.layout.window
+}
+
+pub fn Download.new(file_size: Size, buffer: Buffer) -> Download {
+  claim result.ledger.layout.file_size == file_size and result.ledger.layout.buffer == buffer
+  claim every piece: Size { not result.ledger.is_confirmed(piece) }
+
+  Download { ledger: Ledger(Layout(file_size, buffer)) }
+}
+
+// A name that's already here takes over from its old connection, since a client usually notices a
+// dead link before the server does.
+pub fn Download.join(edit self, name: LinkName) -> Seat fails Refusal {
+  if @links.find_where(link => link.name == name) is some(index) {
+    edit link = @links[index]
+    link = Link { name, connection: link.connection + 1, sent_bytes: link.sent_bytes }
+    return Seat { link: index, connection: link.connection }
+  }
+
+  if @links.size >= max_links { fail Refusal.too_many_links }
+  seat = Seat { link: @links.size, connection: 0 }
+  @links.push(Link { name })
+  @ledger.add_link()
+  seat
+}
+
+// Returns false once the seat's connection has been lost or replaced.
+pub fn Download.holds(self, seat: Seat) -> Bool {
+  link = @links[seat.link]
+  link.connection == seat.connection and link.status is not :lost
+}
+
+pub fn Download.lose(edit self, index: Size) {
+  // Nothing is taken as delivered, and the link keeps no piece from the others.
+  claim identical(@ledger, old @ledger)
+  claim not @links[index].is_active()
+
+  edit link = @links[index]
+  link.status = :lost
+  link.flights.clear()
+  link.sent_flights = 0
+}
+
+pub fn Download.is_deserted(self) -> Bool { @links.all(link => link.status is :lost) }
+
+spec fn is_on_its_way(links: [Link], piece: Int) -> Bool {
+  any link in links {
+    link.is_active() and any flight in link.flights { flight.piece == piece }
+  }
+}
+
+// Says of each piece in `first..end` whether an active link carries it.
+fn on_their_way(links: [Link], first: Size, end: Size) -> List<Bool> {
+  claim result.size == end - first
+  claim every piece in first..end { result[piece - first] == is_on_its_way(links, piece) }
+
+  var marks = List.filled(end - first, false)
+  for index, link in links {
+    invariant marks.size == end - first
+    invariant every piece in first..end {
+      marks[piece - first] == is_on_its_way(links[..index], piece)
+    }
+
+    if not link.is_active() { continue }
+    for at, flight in link.flights {
+      invariant marks.size == end - first
+      invariant every piece in first..end {
+        marks[piece - first]
+          == (is_on_its_way(links[..index], piece)
+            or any each in link.flights[..at] { each.piece == piece })
+      }
+
+      if flight.piece >= first { marks[flight.piece - first] = true }
+    }
+  }
+
+  marks
+}
+
+// The pieces that need a link, in order. This is worked out afresh each time, so there's no queue
+// for a lost link's pieces to be left out of.
+fn Download.waiting(self) -> List<Size> {
+  claim every piece: Size { result.has(piece) == @needs_link(piece) }
+
+  first = @ledger.gap
+  end = @ledger.window_end()
+  is_carried = on_their_way(@links, first, end)
+  var pieces = List<Size>()
+  for piece in first..end {
+    invariant every each: Size { pieces.has(each) == (each < piece and @needs_link(each)) }
+
+    if not is_carried[piece - first] and not @ledger.is_confirmed(piece) { pieces.push(piece) }
+  }
+
+  pieces
+}
+
+spec fn Download.needs_link(self, piece: Size) -> Bool {
+  fits(@ledger, piece) and not @ledger.is_confirmed(piece) and not is_on_its_way(@links, piece)
+}
+
+// Hands out what can be sent now. Call it after every other change.
+pub fn Download.dispatch(edit self, now: MonotonicTime) {
+  claim identical(@ledger, old @ledger)
+
+  for assignment in schedule.plan(@links, @waiting()) {
+    @links[assignment.link].flights.push(Flight { piece: assignment.piece, given_at: now })
+  }
+}
+
+// Returns the next range that this link's connection should send.
+pub fn Download.take_range(edit self, index: Size) -> Range? {
+  // It ends within a buffer's length of the first byte that the client hasn't confirmed.
+  claim if result is some(range) {
+    range.end <= @ledger.layout.start(@ledger.gap) + @ledger.layout.buffer
+  }
+
+  claim (result is not none) == (old @links)[index].has_unsent()
+  claim identical(@ledger, old @ledger)
+
+  edit link = @links[index]
+  flight = try link.flights.get(link.sent_flights)
+  range = @ledger.layout.range(flight.piece)
+  link.sent_flights += 1
+  link.sent_bytes += range.size()
+  range
+}
+
+// The client has received the piece at `offset`, which has to be the oldest one sent on this link.
+pub fn Download.confirm(edit self, index: Size, offset: Int) fails Refusal {
+  claim if fails { identical(self, old self) }
+
+  // Only a piece that this link was carrying, and that the client named, becomes confirmed.
+  claim every piece: Size {
+    if @ledger.is_confirmed(piece) != (old @ledger).is_confirmed(piece) {
+      (old @links)[index].carries(piece) and @ledger.layout.start(piece) == offset
+    }
+  }
+
+  edit link = @links[index]
+  if link.sent_flights == 0 or @ledger.layout.start(link.flights[0].piece) != offset {
+    fail Refusal.bad_confirmation
+  }
+
+  flight = link.flights.remove(0)
+  link.sent_flights -= 1
+  @ledger.confirm(index, flight.piece)
+}
+
+pub fn Download.summary(self) -> List<Contribution> {
+  claim if @ledger.is_complete() { result.sum(each => each.useful) == @ledger.layout.file_size }
+
+  var contributions = List<Contribution>()
+  for index, credit in @ledger.credits {
+    link = @links[index]
+    contributions.push(Contribution {
+      link: link.name,
+      useful: credit.useful,
+      duplicate: credit.duplicate,
+      unconfirmed: link.sent_bytes - credit.useful - credit.duplicate,
+    })
+  }
+
+  contributions
+}

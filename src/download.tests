@@ -1,0 +1,69 @@
+// Ten pieces of 1,024 bytes, with room for four.
+fn with_links(names: [LinkName]) -> Download {
+  var download = Download(10_240, 4096)
+  for name in names { _ = download.join(name) }
+  download.dispatch(Clock.monotonic())
+  download
+}
+
+// Sends all that a link has been given, and returns the offsets.
+fn Download.send_all(edit self, link: Size) -> List<Int> {
+  var offsets = List<Int>()
+  while @take_range(link) is some(range) { offsets.push(range.start) }
+  offsets
+}
+
+// Sends and confirms on one link until it's given no more.
+fn Download.drain(edit self, link: Size) {
+  @dispatch(Clock.monotonic())
+  while @take_range(link) is some(range) {
+    @confirm(link, range.start)
+    @dispatch(Clock.monotonic())
+  }
+}
+
+test "nothing is sent beyond the buffer while the gap stays open" {
+  var download = with_links(["dsl", "lte"])
+  download.drain(1)
+  expect download.ledger.gap == 0
+  expect download.send_all(0).size * 1024 + download.summary()[1].useful == 4096
+}
+
+test "a lost link's pieces go to the one that's left" {
+  var download = with_links(["dsl", "lte"])
+  stranded = download.send_all(0).size * 1024
+  expect stranded > 0
+  download.lose(0)
+  download.drain(1)
+  expect download.summary() == [
+    Contribution { link: "dsl", useful: 0, duplicate: 0, unconfirmed: stranded },
+    Contribution { link: "lte", useful: 10_240, duplicate: 0, unconfirmed: 0 },
+  ]
+}
+
+test "a link can only confirm the oldest piece that it was sent" {
+  var download = with_links(["dsl", "lte"])
+  expect download.confirm(0, 0) fails :bad_confirmation
+  _ = download.send_all(0)
+  _ = download.send_all(1)
+  expect download.confirm(1, 0) fails :bad_confirmation
+  expect download.confirm(0, 1) fails :bad_confirmation
+  download.confirm(0, 0)
+  expect download.confirm(0, 0) fails :bad_confirmation
+}
+
+test "a link that reconnects replaces its old connection, and keeps its credit" {
+  var download = with_links(["dsl"])
+  _ = download.send_all(0)
+  download.confirm(0, 0)
+  seat = download.join("dsl")
+  expect download.holds(seat) and not download.holds(Seat { link: 0, connection: 0 })
+  download.drain(0)
+  expect download.summary().map(each => (each.useful, each.duplicate)) == [(10_240, 0)]
+}
+
+test "a download takes 32 names, and those can still reconnect" {
+  var download = with_links(List.filled_by(32, i => "link{i}"))
+  expect download.join("another") fails :too_many_links
+  expect download.join("link31") == Seat { link: 31, connection: 1 }
+}

@@ -1,0 +1,26 @@
+// What the server knows about one of the client's links.
+import ./protocol { LinkName }
+
+pub type Status = active | lost
+
+// A piece that's been given to a link, and that the client hasn't confirmed there.
+pub data Flight { piece: Size, given_at: MonotonicTime }
+
+pub data Link {
+  name: LinkName,
+  // A link that reconnects keeps its name and its credit. This tells its connections apart.
+  connection: Size = 0,
+  status: Status = :active,
+  // Oldest first, which is the order that they're sent and confirmed in.
+  flights: List<Flight> = [],
+  // How many of the flights have been handed to the connection.
+  sent_flights: Size = 0,
+  // All the bytes of the file that have been handed to this link's connections.
+  sent_bytes: Size = 0,
+}
+
+pub fn Link.is_active(self) -> Bool { @status is :active }
+
+pub fn Link.has_unsent(self) -> Bool { @sent_flights < @flights.size }
+
+pub fn Link.carries(self, piece: Size) -> Bool { @flights.any(flight => flight.piece == piece) }
