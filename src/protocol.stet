@@ -1,5 +1,7 @@
 // The lines that a client and the server exchange. README.md describes them.
 
+import ./layout { Range }
+
 pub const max_line_size = 8192
 
 const name_characters =
@@ -23,6 +25,7 @@ pub table Refusal  | reason: Str {
   bad_confirmation | "bad confirmation"
   too_many_links   | "too many links"
   no_such_file     | "no such file"
+  file_changed     | "file changed"
   unreadable       | "can't read file"
   full             | "server full"
   shutting_down    | "shutting down"
@@ -45,3 +48,18 @@ pub fn parse_request(line: [u8]) -> Request? {
 }
 
 pub fn greeting(id: Str, file_size: Size) -> Text { "download {id} {file_size}\n" }
+
+pub fn piece_header(range: Range) -> Text { "piece {range.start} {range.size()}\n" }
+
+// Returns the offset in `got OFFSET`.
+pub fn parse_confirmation(line: [u8]) -> Int? { (try line.strip_prefix("got ")).parse_digits(10) }
+
+pub fn summary(contributions: [Contribution]) -> Text {
+  var text = ""
+  for each in contributions {
+    text.add("link {each.link} useful {each.useful} duplicate {each.duplicate} ")
+    text.add("unconfirmed {each.unconfirmed}\n")
+  }
+
+  text + "done\n"
+}

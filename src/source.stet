@@ -1,6 +1,7 @@
 // The file that a link reads its pieces from.
 import io
 import system
+import ./layout { Range }
 import ./protocol { Refusal }
 
 pub type Source { file: io.File, pub readonly version: io.Stat }
@@ -17,6 +18,16 @@ pub fn open(folder: Path, path: Str) -> Source fails Refusal {
   } catch e {
     fail refusal_for(e)
   }
+}
+
+// The version is compared after the read, so that a change during the read is noticed too.
+pub fn Source.read(self, range: Range) -> List<u8> fails Refusal {
+  (bytes, version) = (@file.read_exact(range.start, range.size()), @file.stat()) catch e {
+    fail refusal_for(e)
+  }
+
+  if version != @version { fail Refusal.file_changed }
+  bytes else fail Refusal.file_changed
 }
 
 fn refusal_for(failure: io.Error) -> Refusal {

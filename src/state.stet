@@ -1,18 +1,90 @@
-// The downloads in progress, which all connections share.
+// The downloads in progress, which all connections share. A change runs on a draft, so if it fails
+// or panics, the state stays as it was and the other connections carry on.
 import io
-import shared_state { SharedState, Table, Visitor }
+import shared_state { SharedState, Table, Tx, Visitor }
+import tasks
+import ./download { Download, Seat }
+import ./layout { Range }
+import ./protocol { Buffer, Contribution, LinkName, Refusal }
+
+const changed = tasks.Notify.new()
 
 pub shared port Shared = SharedState<State>
 
 // Which file a download is of.
 pub data Origin { path: Text, version: io.Stat }
 
-pub type State { downloads: Table<Text, Origin> = Table() }
+// A connection's download, and its seat there.
+pub data Place { id: Text, seat: Seat }
 
-fn State.visit_tables(edit self, edit visitor: Visitor) { @downloads.visit(edit visitor) }
+// Woken when this link has something to send, or its part in the download is over.
+pub fn Place.news(self) -> tasks.Notify { news_for(@id, @seat.link) }
+
+fn news_for(id: Str, link: Size) -> tasks.Notify { changed.derive_from_text("{id} {link}") }
+
+data Entry { origin: Origin, download: Download }
+
+pub type State { entries: Table<Text, Entry> = Table() }
+
+fn State.visit_tables(edit self, edit visitor: Visitor) { @entries.visit(edit visitor) }
 
 pub fn new() -> SharedState<State> { shared_state.new(State {}, State.visit_tables) }
 
-pub fn State.start(edit self, id: Str, origin: Origin) { @downloads.put(id, origin) }
+pub fn State.start(
+  edit self,
+  edit tx: Tx,
+  id: Str,
+  origin: Origin,
+  buffer: Buffer,
+  link: LinkName,
+) -> Place {
+  var download = Download(origin.version.size, buffer)
+  seat = download.join(link)
+  @entries.put(id, Entry { origin, download })
+  @dispatch(edit tx, id)
+  Place { id, seat }
+}
 
-pub fn State.leave(edit self, id: Str) { @downloads.remove(id) }
+// Does nothing for a connection that has already left, or been replaced.
+pub fn State.leave(edit self, edit tx: Tx, place: Place) {
+  if not @holds(place) { return }
+  edit download = @entries.at_to_edit(place.id).download
+  download.lose(place.seat.link)
+  if download.is_deserted() { @entries.remove(place.id) } else { @dispatch(edit tx, place.id) }
+}
+
+fn State.holds(self, place: Place) -> Bool {
+  @entries.get(place.id) is some(entry) and entry.download.holds(place.seat)
+}
+
+// Nothing is sent or counted once the file is complete, so every link gets the same summary.
+pub fn State.is_running(self, place: Place) -> Bool {
+  @holds(place) and not @entries.at(place.id).download.ledger.is_complete()
+}
+
+pub fn State.has_news(self, place: Place) -> Bool {
+  not @is_running(place) or @entries.at(place.id).download.links[place.seat.link].has_unsent()
+}
+
+pub fn State.take_range(edit self, place: Place) -> Range? {
+  if not @is_running(place) { return none }
+  @entries.at_to_edit(place.id).download.take_range(place.seat.link)
+}
+
+pub fn State.confirm(edit self, edit tx: Tx, place: Place, offset: Int) {
+  if not @is_running(place) { return }
+  @entries.at_to_edit(place.id).download.confirm(place.seat.link, offset)
+  @dispatch(edit tx, place.id)
+}
+
+pub fn State.summary(self, place: Place) -> List<Contribution> {
+  @entries.at(place.id).download.summary()
+}
+
+fn State.dispatch(edit self, edit tx: Tx, id: Str) {
+  edit download = @entries.at_to_edit(id).download
+  download.dispatch(Clock.monotonic())
+  for index, link in download.links {
+    if link.has_unsent() or download.ledger.is_complete() { tx.wake_all(news_for(id, index)) }
+  }
+}

@@ -6,8 +6,8 @@ import tasks
 import server/config
 import server/listener
 import ./protocol { Refusal }
-import ./source
-import ./state { Origin, Shared }
+import ./source { Source }
+import ./state { Origin, Place, Shared }
 
 pub const options: listener.Options = listener.Options {
   shutdown_timeout: 4s,
@@ -16,9 +16,11 @@ pub const options: listener.Options = listener.Options {
 }
 
 // However the connection ends, even in a panic, its Member is dropped, and that runs the cleanup.
-unique type Member { id: Text } cleanup leave(id)
+unique type Member { place: Place } cleanup leave(place)
 
-fn leave(id: Str) { shared_state.change(Shared, (state, _) => state.leave(id)) }
+fn leave(place: Place) {
+  shared_state.change(Shared, (state, tx) => state.leave(edit tx, place))
+}
 
 pub fn handle_connection(edit connection: listener.Connection, folder: Path) {
   serve_link(edit connection, folder) catch Refusal(refusal) { connection.send(refusal.line()) }
@@ -27,14 +29,67 @@ pub fn handle_connection(edit connection: listener.Connection, folder: Path) {
 fn serve_link(edit connection: listener.Connection, folder: Path) {
   connection.mark_idle()
   line = connection.read_line(protocol.max_line_size)
-  :get(_, _, path) = protocol.parse_request(line) else fail Refusal.bad_request
+  :get(link, buffer, path) = protocol.parse_request(line) else fail Refusal.bad_request
   if not config.has_memory_for_growth() { fail Refusal.full }
 
   file = source.open(folder, path)
-  member = Member { id: codec.hex(Random.bytes(16)) }
+  id = codec.hex(Random.bytes(16))
   origin = Origin { path, version: file.version }
-  shared_state.change(Shared, (state, _) => state.start(member.id, origin))
-  connection.send(protocol.greeting(member.id, file.version.size))
+  member = Member {
+    place: shared_state.change(
+      Shared,
+      (state, tx) => state.start(edit tx, id, origin, buffer, link),
+    ),
+  }
+
+  carry(edit connection, member.place, file)
+}
+
+// Sending has a task of its own, so that a confirmation is heard, and timed, while a write waits.
+fn carry(edit connection: listener.Connection, place: Place, file: Source) {
+  connection.send(protocol.greeting(place.id, file.version.size))
+  connection.flush()
+  socket = connection.socket
+  _ = tasks.all(
+    () => read_confirmations(edit connection, place),
+    () => send_pieces(socket, place, file),
+  )
+  connection.send(protocol.summary(shared_state.read(Shared, state => state.summary(place))))
+}
+
+fn is_running(place: Place) -> Bool { shared_state.read(Shared, state => state.is_running(place)) }
+
+fn read_confirmations(edit connection: listener.Connection, place: Place) {
+  while is_running(place) {
+    connection.mark_idle()  // A shutdown doesn't wait for a download, which may take hours.
+    match connection.wait_for_input_or(
+      place.news(),
+      options.idle_timeout,
+      () => not is_running(place),
+    ) {
+      :input => {
+        line = connection.read_line(protocol.max_line_size)
+        offset = protocol.parse_confirmation(line) else fail Refusal.bad_confirmation
+        shared_state.change(Shared, (state, tx) => state.confirm(edit tx, place, offset))
+      }
+      :timed_out => fail Refusal.timed_out
+      :condition_met => {}
+    }
+  }
+}
+
+fn send_pieces(socket: net.ConnId, place: Place, file: Source) {
+  while place.news()
+      .wait_until(forever, () => shared_state.read(Shared, state => state.has_news(place))) {
+    range = shared_state.change(Shared, (state, _) => state.take_range(place)) else return
+    header = protocol.piece_header(range)
+    bytes = file.read(range)
+    outcome = tasks.idle_write_timeout(options.write_timeout, () => Net.write_pieces(socket, [
+      header,
+      bytes,
+    ]))
+    if outcome is not :sent { fail listener.EndReason.aborted }
+  }
 }
 
 // The listener calls this whenever a connection ends, unless handle_connection returned normally.
