@@ -147,7 +147,7 @@ pub fn Download.take_range(edit self, index: Size) -> Range? {
 }
 
 // The client has received the piece at `offset`, which has to be the oldest one sent on this link.
-pub fn Download.confirm(edit self, index: Size, offset: Int) fails Refusal {
+pub fn Download.confirm(edit self, index: Size, offset: Int, now: MonotonicTime) fails Refusal {
   claim if fails { identical(self, old self) }
 
   // Only a piece that this link was carrying, and that the client named, becomes confirmed.
@@ -164,6 +164,7 @@ pub fn Download.confirm(edit self, index: Size, offset: Int) fails Refusal {
 
   flight = link.flights.remove(0)
   link.sent_flights -= 1
+  link.confirmed_at = now
   @ledger.confirm(index, flight.piece)
 }
 

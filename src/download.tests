@@ -17,7 +17,7 @@ fn Download.send_all(edit self, link: Size) -> List<Int> {
 fn Download.drain(edit self, link: Size) {
   @dispatch(Clock.monotonic())
   while @take_range(link) is some(range) {
-    @confirm(link, range.start)
+    @confirm(link, range.start, Clock.monotonic())
     @dispatch(Clock.monotonic())
   }
 }
@@ -43,19 +43,19 @@ test "a lost link's pieces go to the one that's left" {
 
 test "a link can only confirm the oldest piece that it was sent" {
   var download = with_links(["dsl", "lte"])
-  expect download.confirm(0, 0) fails :bad_confirmation
+  expect download.confirm(0, 0, Clock.monotonic()) fails :bad_confirmation
   _ = download.send_all(0)
   _ = download.send_all(1)
-  expect download.confirm(1, 0) fails :bad_confirmation
-  expect download.confirm(0, 1) fails :bad_confirmation
-  download.confirm(0, 0)
-  expect download.confirm(0, 0) fails :bad_confirmation
+  expect download.confirm(1, 0, Clock.monotonic()) fails :bad_confirmation
+  expect download.confirm(0, 1, Clock.monotonic()) fails :bad_confirmation
+  download.confirm(0, 0, Clock.monotonic())
+  expect download.confirm(0, 0, Clock.monotonic()) fails :bad_confirmation
 }
 
 test "a link that reconnects replaces its old connection, and keeps its credit" {
   var download = with_links(["dsl"])
   _ = download.send_all(0)
-  download.confirm(0, 0)
+  download.confirm(0, 0, Clock.monotonic())
   seat = download.join("dsl")
   expect download.holds(seat) and not download.holds(Seat { link: 0, connection: 0 })
   download.drain(0)

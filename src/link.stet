@@ -1,6 +1,8 @@
 // What the server knows about one of the client's links.
 import ./protocol { LinkName }
 
+const max_silence = 60s
+
 pub type Status = active | lost
 
 // A piece that's been given to a link, and that the client hasn't confirmed there.
@@ -17,6 +19,7 @@ pub data Link {
   sent_flights: Size = 0,
   // All the bytes of the file that have been handed to this link's connections.
   sent_bytes: Size = 0,
+  confirmed_at: MonotonicTime = MonotonicTime.distant_past(),
 }
 
 pub fn Link.is_active(self) -> Bool { @status is :active }
@@ -24,3 +27,9 @@ pub fn Link.is_active(self) -> Bool { @status is :active }
 pub fn Link.has_unsent(self) -> Bool { @sent_flights < @flights.size }
 
 pub fn Link.carries(self, piece: Size) -> Bool { @flights.any(flight => flight.piece == piece) }
+
+// How much longer the link may confirm nothing. One that has nothing to confirm isn't at fault.
+pub fn Link.silence_left(self, now: MonotonicTime) -> Duration {
+  oldest = @flights.first() else return max_silence
+  max(oldest.given_at, @confirmed_at) + max_silence - now
+}

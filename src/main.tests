@@ -1,13 +1,21 @@
 // These tests run the real main on a simulated network, disk and clock.
-import server/scenarios { checkpoint, send_sigterm, wait, write_bytes, write_file }
+import server/scenarios { checkpoint, close, send_sigterm, wait, write_bytes, write_file }
 
 const alphabet = "abcdefghijklmnopqrstuvwxyz"
+
+// With a buffer of 4,096 bytes, this is ten pieces, each full of its own digit.
+const digits = List.filled_by(10, piece => "{piece}".repeat(1024)).join("")
 
 fn with_server(scenario: fn()) {
   scenarios.run(
     main,
     settings: ["--listen", "127.0.0.1:8090", "--folder", "files"],
-    files: [("files/alphabet", alphabet), ("files/maps/empty", ""), ("secret", "hidden")],
+    files: [
+      ("files/alphabet", alphabet),
+      ("files/digits", digits),
+      ("files/maps/empty", ""),
+      ("secret", "hidden"),
+    ],
     scenario,
   )
 }
@@ -20,6 +28,32 @@ fn send(connection: Str, text: Str) -> Text {
 fn receive(connection: Str) -> Text { send(connection, "") }
 
 fn id_in(greeting: Str) -> Text { greeting.words().get(1) else panic("no id") }
+
+// The offset and the contents of each piece of `digits` in a reply.
+fn pieces_in(reply: Str) -> List<(Int, Text)> {
+  reply.split_text("piece ").list()[1..].map(part => {
+    (header, rest) = part.cut('\n')
+    offset = header.strip_suffix(" 1024")?.to_int() else panic("a bad header")
+    (offset, copy (rest else panic("no contents"))[..1024])
+  })
+}
+
+fn confirm_all(connection: Str, reply: Str) -> Text {
+  send(connection, pieces_in(reply).map(((offset, _)) => "got {offset}\n").join(""))
+}
+
+// Confirms pieces, from those in `first_reply` on, until no more come. Returns all that was sent.
+fn drain(connection: Str, first_reply: Str) -> Text {
+  var reply = copy first_reply, all = copy first_reply
+  while not pieces_in(reply).is_empty() {
+    reply = confirm_all(connection, reply)
+    all += reply
+  }
+
+  all
+}
+
+fn assembled(replies: Str) -> Text { pieces_in(replies).sorted().map(piece => piece.1).join("") }
 
 test "each download gets its own long id, and the file's size" with scenarios {
   with_server(() => {
@@ -73,6 +107,60 @@ test "a link that confirms nothing for a minute is closed" with scenarios {
     expect receive("a") == ""
     wait(1s)
     expect receive("a") == "error timed out\n"
+  })
+}
+
+test "the download carries on when the link that started it is lost" with scenarios {
+  with_server(() => {
+    first = send("a", "get dsl 4096 digits\n")
+    second = send("b", "join lte {id_in(first)}\n")
+    expect second.starts_with("download {id_in(first)} 10240\n")
+    close("a")
+    replies = drain("b", second)
+    expect assembled(replies) == digits
+    expect replies.contains("link dsl useful 0 duplicate 0 unconfirmed ")
+    expect replies.ends_with("link lte useful 10240 duplicate 0 unconfirmed 0\ndone\n")
+  })
+}
+
+test "a link that reconnects takes over from its old connection" with scenarios {
+  with_server(() => {
+    id = id_in(send("a", "get dsl 4096 digits\n"))
+    second = send("b", "join dsl {id}\n")
+    expect receive("a") == "error replaced\n"
+    expect assembled(drain("b", second)) == digits
+  })
+}
+
+test "a link that's given nothing isn't closed for its silence" with scenarios {
+  with_server(() => {
+    id = id_in(send("a", "get dsl 13 alphabet\n"))
+    expect send("b", "join lte {id}\n") == "download {id} 26\n"
+    wait(40s)
+    _ = send("a", "got 0\n")
+    wait(40s)
+    expect send("a", "got 13\n") == receive("b")
+  })
+}
+
+test "only a download in progress can be joined" with scenarios {
+  with_server(() => {
+    finished = id_in(send("a", "get dsl 100 alphabet\n"))
+    deserted = id_in(send("b", "get dsl 100 alphabet\n"))
+    _ = send("c", "get dsl 100 alphabet\n")
+    _ = send("a", "got 0\n")
+    close("b")
+    wait(1s)
+    id = each(finished, deserted, "0".repeat(32), "")
+    expect send("d", "join lte {id}\n") == "error no such download\n"
+  })
+}
+
+test "a link can't join with another version of the file" with scenarios {
+  with_server(() => {
+    id = id_in(send("a", "get dsl 10 alphabet\n"))
+    write_file("files/alphabet", alphabet.upper_ascii())
+    expect send("b", "join lte {id}\n") == "error file changed\n"
   })
 }
 

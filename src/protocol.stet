@@ -14,7 +14,7 @@ pub type LinkName = Text where 1 <= it.size <= 64 and it.bytes.all(c => name_cha
 pub type Buffer = Int where it >= 1
 
 // The first line on a connection.
-pub type Request = get(link: LinkName, buffer: Buffer, path: Text)
+pub type Request = get(link: LinkName, buffer: Buffer, path: Text) | join(link: LinkName, id: Text)
 
 // What became of the bytes that were sent on one link.
 pub data Contribution { link: LinkName, useful: Size, duplicate: Size, unconfirmed: Size }
@@ -24,6 +24,8 @@ pub table Refusal  | reason: Str {
   bad_request      | "bad request"
   bad_confirmation | "bad confirmation"
   too_many_links   | "too many links"
+  replaced         | "replaced"
+  no_such_download | "no such download"
   no_such_file     | "no such file"
   file_changed     | "file changed"
   unreadable       | "can't read file"
@@ -43,6 +45,7 @@ pub fn parse_request(line: [u8]) -> Request? {
       (buffer, path) = (try rest).cut(' ')
       :get(link, try Buffer.of(try buffer.parse_digits(10)), try path)
     }
+    "join" => :join(link, try rest)
     else => none
   }
 }

@@ -1,6 +1,8 @@
 expect parse_request("get dsl 4096 maps/north field.tif")
   == :get("dsl", 4096, "maps/north field.tif")
 
+expect parse_request("join lte 0a1b") == :join("lte", "0a1b")
+
 test "a malformed request is refused" {
   line = each(
     "",
@@ -11,6 +13,7 @@ test "a malformed request is refused" {
     "get dsl 99999999999999999999 a",
     "get  4096 a",
     "get d\rl 4096 a",
+    "join lte",
     "put dsl 4096 a",
   )
   expect parse_request(line) is none

@@ -45,6 +45,22 @@ pub fn State.start(
   Place { id, seat }
 }
 
+// Which file a link has to open to join this download.
+pub fn State.origin(self, id: Str) -> Origin {
+  entry = @entries.get(id) else fail Refusal.no_such_download
+  if entry.download.ledger.is_complete() { fail Refusal.no_such_download }
+  entry.origin
+}
+
+// `version` is that of the file which the joining link has opened.
+pub fn State.join(edit self, edit tx: Tx, id: Str, version: io.Stat, link: LinkName) -> Place {
+  if version != @origin(id).version { fail Refusal.file_changed }
+  place = Place { id, seat: @entries.at_to_edit(id).download.join(link) }
+  tx.wake_all(place.news())  // It may have replaced a connection.
+  @dispatch(edit tx, id)
+  place
+}
+
 // Does nothing for a connection that has already left, or been replaced.
 pub fn State.leave(edit self, edit tx: Tx, place: Place) {
   if not @holds(place) { return }
@@ -73,11 +89,28 @@ pub fn State.take_range(edit self, place: Place) -> Range? {
 
 pub fn State.confirm(edit self, edit tx: Tx, place: Place, offset: Int) {
   if not @is_running(place) { return }
-  @entries.at_to_edit(place.id).download.confirm(place.seat.link, offset)
+  @entries.at_to_edit(place.id).download.confirm(place.seat.link, offset, Clock.monotonic())
   @dispatch(edit tx, place.id)
 }
 
+// How long the connection may wait for a confirmation before it calls `check_progress`.
+pub fn State.patience(self, place: Place) -> Duration? {
+  if not @is_running(place) { return none }
+  @entries.at(place.id).download.links[place.seat.link].silence_left(Clock.monotonic())
+}
+
+pub fn State.check_progress(edit self, edit tx: Tx, place: Place) {
+  if not @is_running(place) { return }
+  link = @entries.at(place.id).download.links[place.seat.link]
+  if link.silence_left(Clock.monotonic()) <= 0s { fail Refusal.timed_out }
+  @dispatch(edit tx, place.id)
+}
+
+// Call this once the connection is no longer running.
 pub fn State.summary(self, place: Place) -> List<Contribution> {
+  require not @is_running(place)
+
+  if not @holds(place) { fail Refusal.replaced }
   @entries.at(place.id).download.summary()
 }
 

@@ -5,7 +5,7 @@ import shared_state
 import tasks
 import server/config
 import server/listener
-import ./protocol { Refusal }
+import ./protocol { Buffer, LinkName, Refusal }
 import ./source { Source }
 import ./state { Origin, Place, Shared }
 
@@ -29,20 +29,30 @@ pub fn handle_connection(edit connection: listener.Connection, folder: Path) {
 fn serve_link(edit connection: listener.Connection, folder: Path) {
   connection.mark_idle()
   line = connection.read_line(protocol.max_line_size)
-  :get(link, buffer, path) = protocol.parse_request(line) else fail Refusal.bad_request
-  if not config.has_memory_for_growth() { fail Refusal.full }
+  request = protocol.parse_request(line) else fail Refusal.bad_request
+  (file, place) = match request {
+    :get(link, buffer, path) => start(folder, path, buffer, link)
+    :join(link, id) => join(folder, id, link)
+  }
 
+  member = Member { place }
+  carry(edit connection, member.place, file)
+}
+
+fn start(folder: Path, path: Str, buffer: Buffer, link: LinkName) -> (Source, Place) {
+  if not config.has_memory_for_growth() { fail Refusal.full }
   file = source.open(folder, path)
   id = codec.hex(Random.bytes(16))
   origin = Origin { path, version: file.version }
-  member = Member {
-    place: shared_state.change(
-      Shared,
-      (state, tx) => state.start(edit tx, id, origin, buffer, link),
-    ),
-  }
+  place = shared_state.change(Shared, (state, tx) => state.start(edit tx, id, origin, buffer, link))
+  (file, place)
+}
 
-  carry(edit connection, member.place, file)
+// Each link opens the file for itself, so that none depends on another staying connected.
+fn join(folder: Path, id: Str, link: LinkName) -> (Source, Place) {
+  file = source.open(folder, shared_state.read(Shared, state => state.origin(id)).path)
+  place = shared_state.change(Shared, (state, tx) => state.join(edit tx, id, file.version, link))
+  (file, place)
 }
 
 // Sending has a task of its own, so that a confirmation is heard, and timed, while a write waits.
@@ -54,25 +64,22 @@ fn carry(edit connection: listener.Connection, place: Place, file: Source) {
     () => read_confirmations(edit connection, place),
     () => send_pieces(socket, place, file),
   )
+  if tasks.is_canceled() { fail listener.EndReason.aborted }
   connection.send(protocol.summary(shared_state.read(Shared, state => state.summary(place))))
 }
 
 fn is_running(place: Place) -> Bool { shared_state.read(Shared, state => state.is_running(place)) }
 
 fn read_confirmations(edit connection: listener.Connection, place: Place) {
-  while is_running(place) {
+  while shared_state.read(Shared, state => state.patience(place)) is some(patience) {
     connection.mark_idle()  // A shutdown doesn't wait for a download, which may take hours.
-    match connection.wait_for_input_or(
-      place.news(),
-      options.idle_timeout,
-      () => not is_running(place),
-    ) {
+    match connection.wait_for_input_or(place.news(), patience, () => not is_running(place)) {
       :input => {
         line = connection.read_line(protocol.max_line_size)
         offset = protocol.parse_confirmation(line) else fail Refusal.bad_confirmation
         shared_state.change(Shared, (state, tx) => state.confirm(edit tx, place, offset))
       }
-      :timed_out => fail Refusal.timed_out
+      :timed_out => shared_state.change(Shared, (state, tx) => state.check_progress(edit tx, place))
       :condition_met => {}
     }
   }
