@@ -162,10 +162,7 @@ pub fn Download.confirm(edit self, index: Size, offset: Int, now: MonotonicTime)
     fail Refusal.bad_confirmation
   }
 
-  flight = link.flights.remove(0)
-  link.sent_flights -= 1
-  link.confirmed_at = now
-  @ledger.confirm(index, flight.piece)
+  @ledger.confirm(index, link.land(now))
 }
 
 pub fn Download.summary(self) -> List<Contribution> {

@@ -1,8 +1,6 @@
 // Decides which link gets which piece. It only proposes, and download.stet keeps the rules.
 import ./link { Link }
 
-const flights_per_link = 2
-
 pub data Assignment { piece: Size, link: Size }
 
 // Gives each waiting piece to the first link that has room.
@@ -12,7 +10,7 @@ pub fn plan(links: [Link], waiting: [Size]) -> List<Assignment> {
   var loads = links.map(link => link.flights.size), assignments = List<Assignment>()
   for piece in waiting {
     for index, link in links {
-      if link.is_active() and loads[index] < flights_per_link {
+      if link.is_active() and loads[index] < link.gauge.allowance {
         loads[index] += 1
         assignments.push(Assignment { piece, link: index })
         break

@@ -1,0 +1,118 @@
+// A model of a client and its links, which runs a whole download in simulated time. It keeps its
+// own record of what has arrived, and checks the rules against that at every step.
+import ./download { Download }
+import ./layout { Range }
+import ./protocol { Buffer, Contribution }
+
+// How a link behaves. Its times count from the start of the download.
+pub data Line {
+  bytes_per_second: Int,
+  delay: Duration = 10ms,  // each way
+  joins_at: Duration = 0s,
+  // It carries nothing between these times.
+  stalls_at: Duration = forever,
+  resumes_at: Duration = forever,
+  closes_at: Duration = forever,
+}
+
+pub data Outcome { elapsed: Duration, summary: List<Contribution> }
+
+// The bytes that were sent more than once.
+pub fn Outcome.wasted(self) -> Int { @summary.sum(each => each.duplicate + each.unconfirmed) }
+
+data Packet { range: Range, arrives_at: Duration }
+
+data Wire {
+  line: Line,
+  link: Size? = none,
+  is_closed: Bool = false,
+  free_at: Duration = 0s,
+  packets: Deque<Packet> = Deque(),
+  sent: Int = 0,
+  useful: Int = 0,
+  duplicate: Int = 0,
+}
+
+fn Wire.send(edit self, range: Range, now: Duration) {
+  cost = 1s * range.size() / @line.bytes_per_second
+  @free_at = max(@free_at, now) + cost
+  if @line.stalls_at <= @free_at < @line.resumes_at { @free_at = @line.resumes_at + cost }
+  @packets.push_back(Packet { range, arrives_at: @free_at + @line.delay })
+  @sent += range.size()
+}
+
+// When the server next hears of this wire.
+fn Wire.next_event(self) -> Duration {
+  if @is_closed { return forever }
+  if @link is none { return @line.joins_at }
+  packet = @packets.first() else return @line.closes_at
+  min(packet.arrives_at + @line.delay, @line.closes_at)
+}
+
+data Office {
+  download: Download,
+  wires: List<Wire>,
+  start: MonotonicTime,
+  now: Duration = 0s,
+  first_missing: Int = 0,
+  ends_by_start: Map<Int, Int> = Map(),
+}
+
+fn Office.take_event(edit self, index: Size) {
+  edit wire = @wires[index]
+  link = wire.link else {
+    wire.link = @download.join("line{index}").link
+    return
+  }
+
+  if wire.line.closes_at <= @now {
+    wire.is_closed = true
+    return @download.lose(link)
+  }
+
+  range = (wire.packets.pop_front() else panic("nothing arrived")).range
+  @download.confirm(link, range.start, @start + @now)
+  if @ends_by_start.has(range.start) {
+    wire.duplicate += range.size()
+  } else {
+    wire.useful += range.size()
+  }
+
+  @ends_by_start[range.start] = range.end
+  while @ends_by_start.get(@first_missing) is some(end) { @first_missing = end }
+}
+
+// Fails the test if a rule is broken, or if the download hasn't finished in an hour.
+pub fn run(file_size: Size, buffer: Buffer, lines: [Line]) -> Outcome {
+  var office = Office {
+    download: Download(file_size, buffer),
+    wires: lines.map(line => Wire { line }),
+    start: Clock.monotonic(),
+  }
+
+  while not office.download.ledger.is_complete() {
+    office.download.dispatch(office.start + office.now)
+    for edit wire in office.wires {
+      link = wire.link else continue
+      while office.download.take_range(link) is some(range) {
+        expect range.end - office.first_missing <= buffer and not wire.is_closed
+        wire.send(range, office.now)
+      }
+    }
+
+    index = office.wires.find_min_by(wire => wire.next_event()) else panic("no lines")
+    office.now = max(office.now, office.wires[index].next_event())
+    expect office.now < 1h
+    office.take_event(index)
+  }
+
+  expect office.first_missing == file_size
+  summary = office.download.summary()
+  for wire in office.wires {
+    reported = summary[wire.link else continue]
+    expect reported.useful == wire.useful and reported.duplicate == wire.duplicate
+    expect reported.unconfirmed == wire.sent - wire.useful - wire.duplicate
+  }
+
+  Outcome { elapsed: office.now, summary }
+}
