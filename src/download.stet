@@ -123,8 +123,8 @@ spec fn Download.needs_link(self, piece: Size) -> Bool {
 pub fn Download.dispatch(edit self, now: MonotonicTime) {
   claim identical(@ledger, old @ledger)
 
-  for assignment in schedule.plan(@links, @waiting()) {
-    @links[assignment.link].flights.push(Flight { piece: assignment.piece, given_at: now })
+  for assignment in schedule.plan(@links, @waiting(), now) {
+    @links[assignment.link].give(assignment.piece, now)
   }
 }
 

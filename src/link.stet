@@ -4,6 +4,9 @@ import ./protocol { LinkName }
 
 const max_silence = 60s
 
+// A probe is a piece that has a link to itself, which is the only kind that shows its round trip.
+const probe_interval = 10s
+
 pub type Status = active | lost
 
 // A piece that's been given to a link, and that the client hasn't confirmed there.
@@ -21,6 +24,7 @@ pub data Link {
   // All the bytes of the file that have been handed to this link's connections.
   sent_bytes: Size = 0,
   confirmed_at: MonotonicTime = MonotonicTime.distant_past(),
+  probed_at: MonotonicTime = MonotonicTime.distant_past(),
   gauge: Gauge = Gauge(),
 }
 
@@ -29,6 +33,38 @@ pub fn Link.is_active(self) -> Bool { @status is :active }
 pub fn Link.has_unsent(self) -> Bool { @sent_flights < @flights.size }
 
 pub fn Link.carries(self, piece: Size) -> Bool { @flights.any(flight => flight.piece == piece) }
+
+pub fn Link.needs_probe(self, now: MonotonicTime) -> Bool { @flights.is_empty() and @is_stale(now) }
+
+fn Link.is_stale(self, now: MonotonicTime) -> Bool { now - @probed_at >= probe_interval }
+
+// How many more pieces it can be given now. A busy link that's due for a probe has to empty first.
+pub fn Link.room(self, now: MonotonicTime) -> Size {
+  if @is_stale(now) and not @flights.is_empty() { return 0 }
+  max(@gauge.allowance - @flights.size, 0)
+}
+
+// When the first `count` flights should all have been confirmed. A link that's overdue is expected
+// to need as long again, so it looks worse the longer it's silent.
+pub fn Link.arrival_of_first(self, count: Size, now: MonotonicTime) -> MonotonicTime {
+  var arrival = @confirmed_at
+  for flight in @flights[..count] {
+    arrival = @gauge.arrival(flight.given_at, arrival)
+    if arrival < now { arrival = now + (now - arrival) }
+  }
+
+  arrival
+}
+
+// When a piece should be confirmed if the link is given it now.
+pub fn Link.next_arrival(self, now: MonotonicTime) -> MonotonicTime {
+  @gauge.arrival(now, @arrival_of_first(@flights.size, now))
+}
+
+pub fn Link.give(edit self, piece: Size, now: MonotonicTime) {
+  if @flights.is_empty() { @probed_at = now }
+  @flights.push(Flight { piece, given_at: now })
+}
 
 // Removes the oldest flight, which the client has just confirmed, and returns its piece.
 pub fn Link.land(edit self, now: MonotonicTime) -> Size {

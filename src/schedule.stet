@@ -3,18 +3,62 @@ import ./link { Link }
 
 pub data Assignment { piece: Size, link: Size }
 
-// Gives each waiting piece to the first link that has room.
-pub fn plan(links: [Link], waiting: [Size]) -> List<Assignment> {
+// An active link, partway through a plan.
+data Bid {
+  link: Size,
+  arrival: MonotonicTime,  // of the next piece, if this link were to carry it
+  room: Size,
+  needs_probe: Bool,
+}
+
+fn bids_of(links: [Link], now: MonotonicTime) -> List<Bid> {
+  var bids = List<Bid>()
+  for index, link in links {
+    if not link.is_active() { continue }
+    bids.push(Bid {
+      link: index,
+      arrival: link.next_arrival(now),
+      room: link.room(now),
+      needs_probe: link.needs_probe(now),
+    })
+  }
+
+  bids
+}
+
+fn soonest(bids: [Bid]) -> Size? {
+  claim (result is none) == bids.is_empty()
+  claim if result is some(best) {
+    every bid in bids { bids[best].arrival <= bid.arrival }
+  }
+
+  bids.find_min_by(bid => bid.arrival)
+}
+
+// Goes through the waiting pieces in order, and picks the link on which each would arrive soonest.
+// If that link has no room yet, the piece is left for a later plan. So a slow link is given a piece
+// from further ahead, which arrives about when it's needed, or nothing if the buffer is too short.
+pub fn plan(links: [Link], waiting: [Size], now: MonotonicTime) -> List<Assignment> {
   claim every each in result { waiting.has(each.piece) }
 
-  var loads = links.map(link => link.flights.size), assignments = List<Assignment>()
-  for piece in waiting {
-    for index, link in links {
-      if link.is_active() and loads[index] < link.gauge.allowance {
-        loads[index] += 1
-        assignments.push(Assignment { piece, link: index })
-        break
-      }
+  var bids = bids_of(links, now), assignments = List<Assignment>()
+  for position, piece in waiting {
+    if bids.all(bid => bid.room == 0) { break }
+
+    // A link that never wins would never be measured, so now and then it gets the least urgent
+    // piece.
+    probe = if position == waiting.size - 1 {
+      bids.find_where(bid => bid.needs_probe)
+    } else {
+      none
+    }
+
+    edit winner = bids[probe else soonest(bids) else panic("a link has room")]
+    winner.arrival = links[winner.link].gauge.arrival(now, winner.arrival)
+    if winner.room > 0 {
+      winner.room -= 1
+      winner.needs_probe = false
+      assignments.push(Assignment { piece, link: winner.link })
     }
   }
 
