@@ -119,10 +119,26 @@ spec fn Download.needs_link(self, piece: Size) -> Bool {
   fits(@ledger, piece) and not @ledger.is_confirmed(piece) and not is_on_its_way(@links, piece)
 }
 
-// Hands out what can be sent now. Call it after every other change.
+// Hands out what can be sent now. Call it after a join, a loss or a confirmation, and when a link's
+// patience runs out.
 pub fn Download.dispatch(edit self, now: MonotonicTime) {
   claim identical(@ledger, old @ledger)
 
+  @rescue_gap(now)
+  @assign_waiting(now)
+}
+
+// Once there's nothing else left to send, the gap is what holds up the rest. Its links' later
+// pieces are stuck behind it, so all of them go back to waiting, and not one for each round trip.
+fn Download.rescue_gap(edit self, now: MonotonicTime) {
+  gap = @ledger.gap
+  if not schedule.is_worth_rescuing(@links, gap, now) or not @waiting().is_empty() { return }
+  for edit link in @links {
+    if link.is_active() and link.carries(gap) { link.status = :stalled }
+  }
+}
+
+fn Download.assign_waiting(edit self, now: MonotonicTime) {
   for assignment in schedule.plan(@links, @waiting(), now) {
     @links[assignment.link].give(assignment.piece, now)
   }

@@ -7,7 +7,12 @@ const max_silence = 60s
 // A probe is a piece that has a link to itself, which is the only kind that shows its round trip.
 const probe_interval = 10s
 
-pub type Status = active | lost
+// A link with nothing to carry hears no confirmations, so it looks this often for one to rescue.
+const idle_check_interval = 100ms
+
+// A stalled link keeps its flights, but nobody counts on them, and it's given no more until it
+// confirms one.
+pub type Status = active | stalled | lost
 
 // A piece that's been given to a link, and that the client hasn't confirmed there.
 pub data Flight { piece: Size, given_at: MonotonicTime }
@@ -70,6 +75,7 @@ pub fn Link.give(edit self, piece: Size, now: MonotonicTime) {
 pub fn Link.land(edit self, now: MonotonicTime) -> Size {
   @gauge.record(@flights[0].given_at, @confirmed_at, now, @flights.size)
   @confirmed_at = now
+  @status = :active
   @sent_flights -= 1
   @flights.remove(0).piece
 }
@@ -78,4 +84,9 @@ pub fn Link.land(edit self, now: MonotonicTime) -> Size {
 pub fn Link.silence_left(self, now: MonotonicTime) -> Duration {
   oldest = @flights.first() else return max_silence
   max(oldest.given_at, @confirmed_at) + max_silence - now
+}
+
+// How long the link's connection may wait for a confirmation before it checks on the download.
+pub fn Link.patience(self, now: MonotonicTime) -> Duration {
+  if @flights.is_empty() { idle_check_interval } else { @silence_left(now) }
 }

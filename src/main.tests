@@ -132,14 +132,34 @@ test "a link that reconnects takes over from its old connection" with scenarios 
   })
 }
 
-test "a link that's given nothing isn't closed for its silence" with scenarios {
+test "a stalled link's pieces are sent again, and its late copy is a duplicate" with scenarios {
   with_server(() => {
     id = id_in(send("a", "get dsl 13 alphabet\n"))
     expect send("b", "join lte {id}\n") == "download {id} 26\n"
+    expect receive("b") == "piece 0 13\nabcdefghijklm"
+    expect send("b", "got 0\n") == "piece 13 13\nnopqrstuvwxyz"
+    expect write_bytes("a", "got 0\n", 10ms).bytes() == ""
+
+    summary = "link dsl useful 0 duplicate 13 unconfirmed 0\n"
+      + "link lte useful 26 duplicate 0 unconfirmed 0\ndone\n"
+    expect send("b", "got 13\n") == summary
+    expect receive("a") == summary
+  })
+}
+
+test "a link that's given nothing isn't closed for its silence" with scenarios {
+  with_server(() => {
+    // This makes dsl too slow to be a rescuer, so it's given nothing until lte has been closed.
+    id = id_in(send("a", "get dsl 13 alphabet\n"))
+    _ = send("b", "join lte {id}\n")
     wait(40s)
-    _ = send("a", "got 0\n")
-    wait(40s)
-    expect send("a", "got 13\n") == receive("b")
+    _ = send("b", "got 0\n")
+    expect send("a", "got 0\n") == ""
+
+    wait(90s)
+    expect receive("b") == "error timed out\n"
+    expect receive("a") == "piece 13 13\nnopqrstuvwxyz"
+    expect send("a", "got 13\n").ends_with("done\n")
   })
 }
 

@@ -82,6 +82,21 @@ fn Office.take_event(edit self, index: Size) {
   while @ends_by_start.get(@first_missing) is some(end) { @first_missing = end }
 }
 
+// Moves on to the next event, or to when a link's patience runs out if that's sooner.
+fn Office.advance(edit self) {
+  index = @wires.find_min_by(wire => wire.next_event()) else panic("no lines")
+  event_at = max(@now, @wires[index].next_event())
+  var next = event_at
+  for link in @download.links {
+    if link.is_active() and link.flights.is_empty() {
+      next = min(next, @now + link.patience(@start + @now))
+    }
+  }
+
+  @now = next
+  if next == event_at { @take_event(index) }
+}
+
 // Fails the test if a rule is broken, or if the download hasn't finished in an hour.
 pub fn run(file_size: Size, buffer: Buffer, lines: [Line]) -> Outcome {
   var office = Office {
@@ -100,10 +115,8 @@ pub fn run(file_size: Size, buffer: Buffer, lines: [Line]) -> Outcome {
       }
     }
 
-    index = office.wires.find_min_by(wire => wire.next_event()) else panic("no lines")
-    office.now = max(office.now, office.wires[index].next_event())
+    office.advance()
     expect office.now < 1h
-    office.take_event(index)
   }
 
   expect office.first_missing == file_size

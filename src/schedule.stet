@@ -1,6 +1,9 @@
 // Decides which link gets which piece. It only proposes, and download.stet keeps the rules.
 import ./link { Link }
 
+// TCP takes about this long to resend a lost packet, which isn't worth a rescue.
+const rescue_margin = 200ms
+
 pub data Assignment { piece: Size, link: Size }
 
 // An active link, partway through a plan.
@@ -63,4 +66,19 @@ pub fn plan(links: [Link], waiting: [Size], now: MonotonicTime) -> List<Assignme
   }
 
   assignments
+}
+
+// Whether another link should deliver this piece in well under half the time that it still needs.
+pub fn is_worth_rescuing(links: [Link], piece: Size, now: MonotonicTime) -> Bool {
+  var as_planned = MonotonicTime.distant_future(), if_rescued = MonotonicTime.distant_future()
+  for link in links {
+    if not link.is_active() { continue }
+    if link.flights.find_where(flight => flight.piece == piece) is some(position) {
+      as_planned = min(as_planned, link.arrival_of_first(position + 1, now))
+    } else {
+      if_rescued = min(if_rescued, link.next_arrival(now))
+    }
+  }
+
+  as_planned - now > (if_rescued - now) * 2 + rescue_margin
 }

@@ -34,6 +34,59 @@ test "a link that was slow at first is tried again" {
   expect outcome.summary[1].useful > 25 * megabyte
 }
 
+test "a link that stalls for good costs the others about a second" {
+  outcome = office.run(10 * megabyte, 256 << 10, [dsl, Line { ..dsl, stalls_at: 5s }])
+  expect outcome.elapsed < 16500ms  // 5 s on two links, and 10 s on one
+  expect 0 < outcome.summary[1].unconfirmed <= 256 << 10
+}
+
+test "a stalled link's late copies are duplicates, and then it's used again" {
+  outcome =
+    office.run(30 * megabyte, 256 << 10, [dsl, Line { ..dsl, stalls_at: 5s, resumes_at: 9s }])
+  expect outcome.summary[1].duplicate > 0
+  expect outcome.elapsed < 34s  // At best it's 32 s.
+}
+
+test "the last pieces of a file are rescued too, though the buffer has room" {
+  outcome = office.run(100_000, megabyte, [Line { ..dsl, stalls_at: 0s }, lte])
+  expect outcome.elapsed < 1500ms
+}
+
+test "a rescuer that stalls is rescued in turn" {
+  lines = [Line { ..dsl, stalls_at: 1s }, Line { ..dsl, stalls_at: 1200ms }, lte]
+  expect office.run(2 * megabyte, 64 << 10, lines).elapsed < 8s
+}
+
+test "nothing is duplicated while every link keeps its pace" {
+  expect office.run(30 * megabyte, 2 * megabyte, [dsl, lte, satellite]).wasted() == 0
+}
+
+type Tenths = Int where 0 <= it <= 30
+type KilobytesPerSecond = Int where 1 <= it <= 2000
+type Trouble = healthy | closes(Tenths) | stalls(Tenths) | pauses(Tenths, Tenths)
+data Drawn { speed: KilobytesPerSecond, delay: Tenths, joins: Tenths, trouble: Trouble }
+
+fn Drawn.line(self) -> Line {
+  line = Line { bytes_per_second: @speed * 1000, delay: 10ms * @delay, joins_at: 100ms * @joins }
+  match @trouble {
+    :healthy => line
+    :closes(at) => Line { ..line, closes_at: line.joins_at + 100ms * at }
+    :stalls(at) => Line { ..line, stalls_at: 100ms * at }
+    :pauses(at, length) => Line { ..line, stalls_at: 100ms * at, resumes_at: 100ms * (at + length) }
+  }
+}
+
+// office.run checks the buffer, the credits and that every byte arrives.
+test "the rules hold whatever the other links do, if one survives" (
+  survivor: Drawn,
+  others: [Drawn; 3],
+  buffer: u16,
+  eighths: u8,
+) {
+  lines = others.map(other => other.line()) + [Drawn { ..survivor, trouble: :healthy }.line()]
+  _ = office.run((Int(buffer) + 1) * eighths / 8, Int(buffer) + 1, lines)
+}
+
 // A link that has just had a piece confirmed after `round_trip`.
 fn measured(round_trip: Duration) -> Link {
   now = Clock.monotonic()

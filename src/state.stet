@@ -96,7 +96,7 @@ pub fn State.confirm(edit self, edit tx: Tx, place: Place, offset: Int) {
 // How long the connection may wait for a confirmation before it calls `check_progress`.
 pub fn State.patience(self, place: Place) -> Duration? {
   if not @is_running(place) { return none }
-  @entries.at(place.id).download.links[place.seat.link].silence_left(Clock.monotonic())
+  @entries.at(place.id).download.links[place.seat.link].patience(Clock.monotonic())
 }
 
 pub fn State.check_progress(edit self, edit tx: Tx, place: Place) {
