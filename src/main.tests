@@ -1,4 +1,5 @@
 // These tests run the real main on a simulated network, disk and clock.
+import tasks
 import server/scenarios { checkpoint, close, send_sigterm, wait, write_bytes, write_file }
 
 const alphabet = "abcdefghijklmnopqrstuvwxyz"
@@ -53,7 +54,11 @@ fn drain(connection: Str, first_reply: Str) -> Text {
   all
 }
 
-fn assembled(replies: Str) -> Text { pieces_in(replies).sorted().map(piece => piece.1).join("") }
+fn assembled(replies: Str) -> Text {
+  var pieces = pieces_in(replies).sorted()
+  pieces.dedup()
+  pieces.map(piece => piece.1).join("")
+}
 
 test "each download gets its own long id, and the file's size" with scenarios {
   with_server(() => {
@@ -128,7 +133,8 @@ test "a link that reconnects takes over from its old connection" with scenarios 
     id = id_in(send("a", "get dsl 4096 digits\n"))
     second = send("b", "join dsl {id}\n")
     expect receive("a") == "error replaced\n"
-    expect assembled(drain("b", second)) == digits
+    replies = drain("b", second)
+    expect assembled(replies) == digits and pieces_in(replies).size == 10
   })
 }
 
@@ -160,6 +166,45 @@ test "a link that's given nothing isn't closed for its silence" with scenarios {
     expect receive("b") == "error timed out\n"
     expect receive("a") == "piece 13 13\nnopqrstuvwxyz"
     expect send("a", "got 13\n").ends_with("done\n")
+  })
+}
+
+// Plays one link until the server closes it, or drops it after `rounds` replies. Returns all that
+// it was sent.
+fn play_link(connection: Str, first_reply: Str, rounds: Int = 30) -> Text {
+  var reply = copy first_reply, all = copy first_reply
+  for _ in 0..rounds {
+    if all.ends_with("done\n") { break }
+    reply = confirm_all(connection, reply)
+    all += reply
+  }
+
+  close(connection)
+  all
+}
+
+// `simulate` runs this many times, with the tasks in different orders.
+test "links that confirm and drop at once get the whole file, and the same summary" with scenarios {
+  with_server(() => {
+    first = send("a", "get dsl 4096 digits\n")
+    second = send("b", "join lte {id_in(first)}\n")
+    (dsl, lte, satellite, neighbor) = simulate(
+      only: [],
+      () => tasks.all(
+        () => play_link("a", first),
+        () => play_link("b", second),
+        () => play_link("c", send("c", "join satellite {id_in(first)}\n"), rounds: 1),
+        () => play_link("d", send("d", "get dsl 4096 digits\n")),
+      ),
+    )
+
+    expect assembled(dsl + lte + satellite) == digits
+    summary = dsl.lines().filter_map(line => line.cut_text(" useful ").1)
+    expect summary == lte.lines().filter_map(line => line.cut_text(" useful ").1)
+    expect summary.sum(line => line.cut(' ').0.to_int() else panic("no count")) == 10_240
+
+    expect assembled(neighbor) == digits
+    expect neighbor.ends_with("link dsl useful 10240 duplicate 0 unconfirmed 0\ndone\n")
   })
 }
 

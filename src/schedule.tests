@@ -102,3 +102,11 @@ test "a slow link skips the pieces that a full, quick one will deliver sooner" {
   expect planned.map(each => (each.piece, each.link)) == [(1, 1), (2, 1), (3, 1), (7, 0)]
   expect plan(links, [1, 2, 3, 4, 5, 6], Clock.monotonic()).all(each => each.link == 1)
 }
+
+test "a busy link empties every ten seconds, so that a longer delay is noticed" {
+  var link = measured(10ms)
+  now = Clock.monotonic()
+  link.give(1, now)
+  expect link.room(now + 9s) == 2
+  expect link.room(now + 10s) == 0
+}

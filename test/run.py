@@ -1,0 +1,149 @@
+#!/usr/bin/env python3
+"""Runs the built server over real sockets, against a client that shares no code with it."""
+import asyncio
+import os
+import random
+import subprocess
+import time
+
+PORT = int(os.environ["PORT"])
+MB = 1 << 20
+
+
+class Download:
+    """Checks each piece against the file and the buffer as it arrives."""
+
+    def __init__(self, name, buffer):
+        self.name, self.buffer = name, buffer
+        self.file = open(f"files/{name}", "rb")
+        self.size = os.path.getsize(f"files/{name}")
+        self.id = asyncio.Future()
+        self.gap, self.early = 0, {}
+
+    def receive(self, offset, contents):
+        assert contents == os.pread(self.file.fileno(), len(contents), offset)
+        assert offset + len(contents) <= self.gap + self.buffer
+        if offset >= self.gap:
+            self.early[offset] = len(contents)
+        while self.gap in self.early:
+            self.gap += self.early.pop(self.gap)
+
+    async def link(self, name, is_first, rate=None, stall_after=None, drop_after=None):
+        """Returns each link's (useful, duplicate, unconfirmed), or waits until it's canceled."""
+        request = f"get {name} {self.buffer} {self.name}" if is_first else f"join {name} {await self.id}"
+        reader, writer = await asyncio.open_connection("127.0.0.1", PORT)
+        writer.write(f"{request}\n".encode())
+        summary, count = {}, 0
+        try:
+            while True:
+                match (await reader.readline()).decode().split():
+                    case ["download", download_id, size]:
+                        assert int(size) == self.size
+                        if is_first:
+                            self.id.set_result(download_id)
+                    case ["piece", offset, size]:
+                        if count == drop_after:
+                            writer.transport.abort()
+                        if count in (stall_after, drop_after):
+                            await asyncio.Future()
+                        if rate:
+                            await asyncio.sleep(int(size) / rate)
+                        self.receive(int(offset), await reader.readexactly(int(size)))
+                        writer.write(f"got {offset}\n".encode())
+                        count += 1
+                    case ["link", link, "useful", useful, "duplicate", duplicate, "unconfirmed", rest]:
+                        summary[link] = (int(useful), int(duplicate), int(rest))
+                    case ["done"]:
+                        return summary
+                    case other:
+                        raise AssertionError(f"{name} was sent {other}")
+        finally:
+            writer.close()
+
+
+async def fetch(name, buffer, **links):
+    download = Download(name, buffer)
+    tasks = [
+        asyncio.create_task(download.link(link, index == 0, **behavior))
+        for index, (link, behavior) in enumerate(links.items())
+    ]
+    finished, pending = await asyncio.wait(tasks, return_when=asyncio.FIRST_COMPLETED)
+    for task in pending:
+        task.cancel()
+    summary, *others = [task.result() for task in finished]
+    assert all(other == summary for other in others)
+    assert download.gap == download.size == sum(counts[0] for counts in summary.values())
+    return summary
+
+
+async def unequal_links():
+    summary = await fetch("medium", MB // 4, dsl={"rate": 2 * MB}, lte={"rate": MB}, sat={"rate": MB // 4})
+    assert summary["dsl"][0] > summary["lte"][0] > summary["sat"][0] > 0, summary
+    return summary
+
+
+async def one_drops_and_one_stalls():
+    summary = await fetch(
+        "medium",
+        MB // 4,
+        dsl={"rate": 4 * MB, "drop_after": 20},
+        lte={"rate": 4 * MB, "stall_after": 40},
+        sat={"rate": 4 * MB},
+    )
+    assert summary["dsl"][2] > 0 and summary["lte"][2] > 0, summary
+    return summary
+
+
+async def large_file_with_the_most_links():
+    await fetch("large", (1 << 63) - 1, **{f"link{n}": {} for n in range(32)})
+
+
+async def many_downloads_at_once():
+    await asyncio.gather(*(fetch("small", 1 << 16, dsl={}) for _ in range(200)))
+
+
+async def symbolic_links_are_refused():
+    for path in ["to_secret", "to_parent/secret"]:
+        reader, writer = await asyncio.open_connection("127.0.0.1", PORT)
+        writer.write(f"get dsl 100 {path}\n".encode())
+        assert await reader.read() == b"error no such file\n"
+        writer.close()
+
+
+def make_files():
+    os.mkdir("files")
+    for name, size in [("files/small", 200_001), ("files/medium", 8 * MB + 1), ("secret", 10)]:
+        with open(name, "wb") as file:
+            file.write(random.Random(size).randbytes(size))
+    with open("files/large", "wb") as file:
+        file.seek(1024 * MB)
+        file.write(b"end")
+    os.symlink("../secret", "files/to_secret")
+    os.symlink("..", "files/to_parent")
+
+
+def main():
+    make_files()
+    command = [os.environ["PROGRAM"], "--listen", f"127.0.0.1:{PORT}", "--folder", "files"]
+    server = subprocess.Popen(command, stdout=subprocess.PIPE)
+    try:
+        assert server.stdout.readline().startswith(b"listening on ")
+        for check in [
+            unequal_links,
+            one_drops_and_one_stalls,
+            large_file_with_the_most_links,
+            many_downloads_at_once,
+            symbolic_links_are_refused,
+        ]:
+            start = time.monotonic()
+            # This is less than the minute after which a stalled link is closed, so it takes a rescue.
+            result = asyncio.run(asyncio.wait_for(check(), 55))
+            print(f"{check.__name__}: {time.monotonic() - start:.1f} s", result or "")
+        server.terminate()
+        assert server.wait(10) == 0
+    finally:
+        server.kill()
+
+
+if __name__ == "__main__":
+    main()
