@@ -16,6 +16,10 @@ pub type Download { pub readonly ledger: Ledger, pub readonly links: List<Link> 
   claim every link in @links {
     every flight in link.flights { fits(@ledger, flight.piece) }
   }
+  // A stalled link always has a piece whose confirmation would bring it back.
+  claim every link in @links {
+    if link.status is :stalled { not link.flights.is_empty() }
+  }
 
 spec fn fits(ledger: Ledger, piece: Int) -> Bool {
   piece < ledger.layout.piece_count and piece < ledger.gap + ledger.layout.window
@@ -31,6 +35,14 @@ pub fn Download.new(file_size: Size, buffer: Buffer) -> Download {
 // A name that's already here takes over from its old connection, since a client usually notices a
 // dead link before the server does.
 pub fn Download.join(edit self, name: LinkName) -> Seat fails Refusal {
+  claim @ledger.layout == old @ledger.layout
+  claim every piece: Size {
+    @ledger.is_confirmed(piece) == (old @ledger).is_confirmed(piece)
+  }
+
+  claim every index, credit in old @ledger.credits { @ledger.credits[index] == credit }
+  claim if succeeds { @holds(result) }
+
   if @links.find_where(link => link.name == name) is some(index) {
     edit link = @links[index]
     link = Link { name, connection: link.connection + 1, sent_bytes: link.sent_bytes }
@@ -119,10 +131,17 @@ spec fn Download.needs_link(self, piece: Size) -> Bool {
   fits(@ledger, piece) and not @ledger.is_confirmed(piece) and not is_on_its_way(@links, piece)
 }
 
+spec fn Download.is_moving(self) -> Bool {
+  any link in @links { link.status is not :lost and not link.flights.is_empty() }
+}
+
 // Hands out what can be sent now. Call it after a join, a loss or a confirmation, and when a link's
 // patience runs out.
 pub fn Download.dispatch(edit self, now: MonotonicTime) {
   claim identical(@ledger, old @ledger)
+
+  // The download is never left standing still while it has a link.
+  claim @ledger.is_complete() or (old self).is_deserted() or @is_moving()
 
   @rescue_gap(now)
   @assign_waiting(now)
@@ -131,6 +150,8 @@ pub fn Download.dispatch(edit self, now: MonotonicTime) {
 // Once there's nothing else left to send, the gap is what holds up the rest. Its links' later
 // pieces are stuck behind it, so all of them go back to waiting, and not one for each round trip.
 fn Download.rescue_gap(edit self, now: MonotonicTime) {
+  claim identical(@ledger, old @ledger) and @is_deserted() == (old self).is_deserted()
+
   gap = @ledger.gap
   if not schedule.is_worth_rescuing(@links, gap, now) or not @waiting().is_empty() { return }
   for edit link in @links {
@@ -139,6 +160,10 @@ fn Download.rescue_gap(edit self, now: MonotonicTime) {
 }
 
 fn Download.assign_waiting(edit self, now: MonotonicTime) {
+  claim identical(@ledger, old @ledger)
+  claim @ledger.is_complete() or (old self).is_deserted() or @is_moving()
+
+  prove @ledger.is_complete() or @is_moving() or @needs_link(@ledger.gap)
   for assignment in schedule.plan(@links, @waiting(), now) {
     @links[assignment.link].give(assignment.piece, now)
   }
@@ -165,6 +190,14 @@ pub fn Download.take_range(edit self, index: Size) -> Range? {
 // The client has received the piece at `offset`, which has to be the oldest one sent on this link.
 pub fn Download.confirm(edit self, index: Size, offset: Int, now: MonotonicTime) fails Refusal {
   claim if fails { identical(self, old self) }
+  claim @ledger.layout == old @ledger.layout
+  claim succeeds
+    == ((old @links)[index].sent_flights > 0
+      and @ledger.layout.start((old @links)[index].flights[0].piece) == offset)
+  claim if succeeds { @ledger.is_confirmed((old @links)[index].flights[0].piece) }
+  claim every other, credit in old @ledger.credits {
+    other == index or @ledger.credits[other] == credit
+  }
 
   // Only a piece that this link was carrying, and that the client named, becomes confirmed.
   claim every piece: Size {
@@ -182,6 +215,13 @@ pub fn Download.confirm(edit self, index: Size, offset: Int, now: MonotonicTime)
 }
 
 pub fn Download.summary(self) -> List<Contribution> {
+  claim result.size == @links.size
+  claim every index, each in result {
+    each.link == @links[index].name
+      and each.useful == @ledger.credits[index].useful
+      and each.duplicate == @ledger.credits[index].duplicate
+  }
+
   claim if @ledger.is_complete() { result.sum(each => each.useful) == @ledger.layout.file_size }
 
   var contributions = List<Contribution>()

@@ -14,7 +14,19 @@ data Bid {
   needs_probe: Bool,
 }
 
+spec fn are_idle(links: [Link]) -> Bool {
+  every link in links {
+    if link.is_active() { link.flights.is_empty() }
+  }
+}
+
 fn bids_of(links: [Link], now: MonotonicTime) -> List<Bid> {
+  claim every bid in result { bid.link < links.size and links[bid.link].is_active() }
+  claim if links.any(link => link.is_active()) { not result.is_empty() }
+  claim if are_idle(links) {
+    every bid in result { bid.room > 0 }
+  }
+
   var bids = List<Bid>()
   for index, link in links {
     if not link.is_active() { continue }
@@ -42,10 +54,21 @@ fn soonest(bids: [Bid]) -> Size? {
 // If that link has no room yet, the piece is left for a later plan. So a slow link is given a piece
 // from further ahead, which arrives about when it's needed, or nothing if the buffer is too short.
 pub fn plan(links: [Link], waiting: [Size], now: MonotonicTime) -> List<Assignment> {
-  claim every each in result { waiting.has(each.piece) }
+  claim every each in result {
+    waiting.has(each.piece) and each.link < links.size and links[each.link].is_active()
+  }
+
+  // A piece isn't left waiting when every link is idle.
+  claim if not waiting.is_empty() and links.any(link => link.is_active()) and are_idle(links) {
+    not result.is_empty()
+  }
 
   var bids = bids_of(links, now), assignments = List<Assignment>()
+  spec first_bids = bids
   for position, piece in waiting {
+    invariant if position == 0 { bids == first_bids }
+    invariant if position > 0 and are_idle(links) { not assignments.is_empty() }
+
     if bids.all(bid => bid.room == 0) { break }
 
     // A link that never wins would never be measured, so now and then it gets the least urgent
