@@ -61,6 +61,11 @@ pub fn Link.arrival_of_first(self, count: Size, now: MonotonicTime) -> Monotonic
   arrival
 }
 
+// How long ago the oldest flight should have been confirmed. It's negative before then.
+pub fn Link.lateness(self, now: MonotonicTime) -> Duration {
+  now - @gauge.arrival(@flights[0].given_at, @confirmed_at)
+}
+
 // When a piece should be confirmed if the link is given it now.
 pub fn Link.next_arrival(self, now: MonotonicTime) -> MonotonicTime {
   @gauge.arrival(now, @arrival_of_first(@flights.size, now))

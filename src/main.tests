@@ -153,18 +153,23 @@ test "a stalled link's pieces are sent again, and its late copy is a duplicate" 
   })
 }
 
-test "a link that's given nothing isn't closed for its silence" with scenarios {
+test "a link that once stalled for long still rescues a piece that's very late" with scenarios {
   with_server(() => {
-    // This makes dsl too slow to be a rescuer, so it's given nothing until lte has been closed.
+    // Each link takes about 12 s over the first piece.
     id = id_in(send("a", "get dsl 13 alphabet\n"))
     _ = send("b", "join lte {id}\n")
-    wait(40s)
+    wait(12s)
     _ = send("b", "got 0\n")
     expect send("a", "got 0\n") == ""
 
-    wait(90s)
-    expect receive("b") == "error timed out\n"
+    wait(13s)
+    expect receive("a") == ""
+    wait(2s)
     expect receive("a") == "piece 13 13\nnopqrstuvwxyz"
+
+    // The time that dsl spent with nothing to confirm doesn't count toward its minute of silence.
+    wait(50s)
+    expect receive("b") == "error timed out\n"
     expect send("a", "got 13\n").ends_with("done\n")
   })
 }

@@ -4,6 +4,10 @@ import ./link { Link }
 // TCP takes about this long to resend a lost packet, which isn't worth a rescue.
 const rescue_margin = 200ms
 
+// A link that has recovered from a long stall may still look very slow. So once a piece is this
+// late, any idle link is worth a try.
+const max_lateness = 5s
+
 pub data Assignment { piece: Size, link: Size }
 
 // An active link, partway through a plan.
@@ -91,17 +95,21 @@ pub fn plan(links: [Link], waiting: [Size], now: MonotonicTime) -> List<Assignme
   assignments
 }
 
-// Whether another link should deliver this piece in well under half the time that it still needs.
+// Whether another link should deliver this piece in well under half the time that it still needs,
+// or is idle while the piece is very late.
 pub fn is_worth_rescuing(links: [Link], piece: Size, now: MonotonicTime) -> Bool {
   var as_planned = MonotonicTime.distant_future(), if_rescued = MonotonicTime.distant_future()
+  var is_very_late = true, has_idle_link = false
   for link in links {
     if not link.is_active() { continue }
     if link.flights.find_where(flight => flight.piece == piece) is some(position) {
       as_planned = min(as_planned, link.arrival_of_first(position + 1, now))
+      if link.lateness(now) < max_lateness { is_very_late = false }
     } else {
       if_rescued = min(if_rescued, link.next_arrival(now))
+      if link.flights.is_empty() { has_idle_link = true }
     }
   }
 
-  as_planned - now > (if_rescued - now) * 2 + rescue_margin
+  as_planned - now > (if_rescued - now) * 2 + rescue_margin or (is_very_late and has_idle_link)
 }
