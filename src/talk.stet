@@ -85,16 +85,16 @@ fn read_confirmations(edit connection: listener.Connection, place: Place) {
   }
 }
 
+fn has_news(place: Place) -> Bool { shared_state.read(Shared, state => state.has_news(place)) }
+
 fn send_pieces(socket: net.ConnId, place: Place, file: Source) {
-  while place.news()
-      .wait_until(forever, () => shared_state.read(Shared, state => state.has_news(place))) {
+  while place.news().wait_until(forever, () => has_news(place)) {
     range = shared_state.change(Shared, (state, _) => state.take_range(place)) else return
-    header = protocol.piece_header(range)
-    bytes = file.read(range)
-    outcome = tasks.idle_write_timeout(options.write_timeout, () => Net.write_pieces(socket, [
-      header,
-      bytes,
-    ]))
+
+    // A piece goes in one write. If that's cut short, the socket takes nothing more, so an error
+    // line can't pass for the rest of the piece.
+    piece = concat([protocol.piece_header(range), file.read(range)])
+    outcome = tasks.idle_write_timeout(options.write_timeout, () => Net.write(socket, piece))
     if outcome is not :sent { fail listener.EndReason.aborted }
   }
 }
