@@ -11,3 +11,14 @@
 4. Each range goes to the link that's expected to deliver it soonest, and is only duplicated when its link holds up the rest.
 5. The pieces that I'm sent all come from one version of the file that I asked for.
 6. Nobody can read a file outside the served folder, or join my download without its id.
+
+## Other rules
+- The piece at the gap counts against the buffer too. A piece is a 32nd of the buffer, from 1 to 16 KiB, and never more than the buffer. The window is as many pieces as fit in the buffer, up to 1,024 (16 MiB).
+- Arrival is measured by when the server hears the confirmation, so that also decides which of two copies gets the credit.
+- The one exception to rule 4: a link that's new, or has been given nothing for 10 s, gets the least urgent piece, so that it can be measured. A busy link empties once every 10 s, to have its round trip measured again.
+- A link holds up the rest when it carries the gap and nothing else can be sent. It's rescued if its piece should take over twice as long as on another link plus 200 ms, or is 5 s late while another link is idle. All its pieces are then offered to the others, and it's given no more until it confirms one.
+- A link that has a piece to confirm, and confirms nothing for 60 s, is closed.
+- A download has at most 32 link names. A finished one can't be joined, so a small file's later links may get `no such download`.
+- Symbolic links aren't followed. They, folders and files that the server may not read all get `no such file`. Names that start with a dot are served.
+- If the file is edited during a download, each link ends with `file changed` at its next piece. If it's replaced by a rename, open links finish the old version, and no more can join.
+- A shutdown ends downloads at once.
