@@ -88,14 +88,8 @@ fn on_their_way(links: [Link], first: Size, end: Size) -> List<Bool> {
 
   var marks = List.filled(end - first, false)
   for index, link in links {
-    invariant marks.size == end - first
-    invariant every piece in first..end {
-      marks[piece - first] == is_on_its_way(links[..index], piece)
-    }
-
     if not link.is_active() { continue }
     for at, flight in link.flights {
-      invariant marks.size == end - first
       invariant every piece in first..end {
         marks[piece - first]
           == (is_on_its_way(links[..index], piece)

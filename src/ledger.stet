@@ -97,9 +97,6 @@ fn close_gap(layout: Layout, gap: Size, edit early: Map<Size, Size>) -> Size {
     invariant gap <= next <= layout.piece_count and are_pieces_from(layout, next, early)
     invariant layout.start(next) + early.values().sum()
       == layout.start(gap) + (old early).values().sum()
-    invariant every piece: Size {
-      (old early).has(piece) == (gap <= piece < next or early.has(piece))
-    }
 
     _ = early.swap_remove(next)
     next += 1
