@@ -28,7 +28,7 @@ class Download:
         while self.gap in self.early:
             self.gap += self.early.pop(self.gap)
 
-    async def link(self, name, is_first, rate=None, stall_after=None, drop_after=None):
+    async def link(self, name, is_first, rate=None, stall_after=None, drop_after=None, barrier=None):
         """Returns each link's (useful, duplicate, unconfirmed), or waits until it's canceled."""
         request = f"get {name} {self.buffer} {self.name}" if is_first else f"join {name} {await self.id}"
         reader, writer = await asyncio.open_connection("127.0.0.1", PORT)
@@ -41,6 +41,8 @@ class Download:
                         assert int(size) == self.size
                         if is_first:
                             self.id.set_result(download_id)
+                        if barrier:
+                            await barrier.wait()
                     case ["piece", offset, size]:
                         if count == drop_after:
                             writer.transport.abort()
@@ -95,7 +97,10 @@ async def one_drops_and_one_stalls():
 
 
 async def large_file_with_the_most_links():
-    await fetch("large", (1 << 63) - 1, **{f"link{n}": {} for n in range(32)})
+    # New callers wait while the server is flat out, so nothing is confirmed until all have joined.
+    barrier = asyncio.Barrier(32)
+    summary = await fetch("large", (1 << 63) - 1, **{f"link{n}": {"barrier": barrier} for n in range(32)})
+    assert len(summary) == 32, summary
 
 
 async def many_downloads_at_once():
