@@ -59,4 +59,4 @@ These are proved of the record that the server keeps for a download (src/downloa
 - The count of unconfirmed bytes.
 - All that's between that record and the network: reading and writing lines, sending the right bytes, noticing a lost link and scheduling after it, and joining by id. These run on a simulated network (src/main.tests) and on real sockets (test/run.py, up to 1 GiB over 32 links).
 
-At run time, each open checks that the path stays inside the folder, and each read and join checks that it's the same file, with the same size and modification time. The code isn't proved free of panics.
+At run time, each open checks that the path stays inside the folder, and each read and join checks that it's the same file, with the same size, modification time and change time. The code isn't proved free of panics.

@@ -1,33 +1,76 @@
 // The file that a link reads its pieces from.
+import file_details
 import io
-import system
+import system { FileTime }
 import ./layout { Range }
 import ./protocol { Refusal }
 
-pub type Source { file: io.File, pub readonly version: io.Stat }
+// An editor can put `modified` back, as `cp -p` does, but only the system sets `changed`.
+pub data Version { device: Int, inode: Int, size: Int, modified: FileTime, changed: FileTime }
+
+pub type Source { file: io.File, folder: Path, name: Text, pub readonly version: Version }
 
 // Fails if the served folder can't be read, so that the operator hears of it at the start.
 pub fn check_folder(folder: Path) { _ = io.Folder.open_to_read(folder) }
 
 // An io.Folder follows no symbolic link, and no path can lead out of it.
 pub fn open(folder: Path, path: Str) -> Source fails Refusal {
+  name = system.decode_file_name(path.bytes)
   {
-    file = io.Folder.open_to_read(folder).open(system.decode_file_name(path.bytes))
-    version = file.stat()
-    Source { file, version }
+    file = io.Folder.open_to_read(folder).open(name)
+    version = version_of(file)
+    Source { file, folder, name, version }
   } catch e {
     fail refusal_for(e)
   }
 }
 
+fn version_of(file: io.File) -> Version {
+  found = file_details.metadata_of(file)
+  Version {
+    device: found.device,
+    inode: found.inode,
+    size: found.size,
+    modified: found.modified,
+    changed: found.changed,
+  }
+}
+
+// What has become of the name that a file was opened by, in the order that it can happen.
+type Standing = in_place | moved | removed
+
+fn Source.standing(self) -> Standing {
+  if file_details.metadata_of(@file).links == 0 { return :removed }
+  named = io.Folder.open_to_read(@folder).stat(@name) else return :moved
+  if named.is_same_file(@file.stat()) { :in_place } else { :moved }
+}
+
+// Reads a Source for as long as its contents stay as they were when it was opened.
+pub type Reader { source: read Source, version: Version, standing: Standing }
+
+pub fn Source.reader(self) -> Reader {
+  Reader { source: self, version: @version, standing: :in_place }
+}
+
 // The version is compared after the read, so that a change during the read is noticed too.
-pub fn Source.read(self, range: Range) -> List<u8> fails Refusal {
-  (bytes, version) = (@file.read_exact(range.start, range.size()), @file.stat()) catch e {
+pub fn Reader.read(edit self, range: Range) -> List<u8> fails Refusal {
+  {
+    bytes = @source.file.read_exact(range.start, range.size()) else fail Refusal.file_changed
+    version = version_of(@source.file)
+    if version != @version { @accept_rename(version, @source.standing()) }
+    bytes
+  } catch io.Error(e) {
     fail refusal_for(e)
   }
+}
 
-  if version != @version { fail Refusal.file_changed }
-  bytes else fail Refusal.file_changed
+// Moving or removing a file sets `changed` too, though the open file keeps its contents. Each of
+// those excuses one new time, so an edit that comes later is still noticed.
+fn Reader.accept_rename(edit self, version: Version, standing: Standing) fails Refusal {
+  if version != Version { ..@version, changed: version.changed } { fail Refusal.file_changed }
+  if Int(standing) <= Int(@standing) { fail Refusal.file_changed }
+  @version = version
+  @standing = standing
 }
 
 fn refusal_for(failure: io.Error) -> Refusal {

@@ -1,18 +1,18 @@
 // The downloads in progress, which all connections share. A change runs on a draft, so if it fails
 // or panics, the state stays as it was and the other connections carry on.
-import io
 import shared_state { SharedState, Table, Tx, Visitor }
 import tasks
 import ./download { Download, Seat }
 import ./layout { Range }
 import ./protocol { Buffer, Contribution, LinkName, Refusal }
+import ./source { Version }
 
 const changed = tasks.Notify.new()
 
 pub shared port Shared = SharedState<State>
 
 // Which file a download is of.
-pub data Origin { path: Text, version: io.Stat }
+pub data Origin { path: Text, version: Version }
 
 // A connection's download, and its seat there.
 pub data Place { id: Text, seat: Seat }
@@ -53,7 +53,7 @@ pub fn State.origin(self, id: Str) -> Origin {
 }
 
 // `version` is that of the file which the joining link has opened.
-pub fn State.join(edit self, edit tx: Tx, id: Str, version: io.Stat, link: LinkName) -> Place {
+pub fn State.join(edit self, edit tx: Tx, id: Str, version: Version, link: LinkName) -> Place {
   if version != @origin(id).version { fail Refusal.file_changed }
   place = Place { id, seat: @entries.at_to_edit(id).download.join(link) }
   tx.wake_all(place.news())  // It may have replaced a connection.

@@ -88,12 +88,13 @@ fn read_confirmations(edit connection: listener.Connection, place: Place) {
 fn has_news(place: Place) -> Bool { shared_state.read(Shared, state => state.has_news(place)) }
 
 fn send_pieces(socket: net.ConnId, place: Place, file: Source) {
+  var reader = file.reader()
   while place.news().wait_until(forever, () => has_news(place)) {
     range = shared_state.change(Shared, (state, _) => state.take_range(place)) else return
 
     // A piece goes in one write. If that's cut short, the socket takes nothing more, so an error
     // line can't pass for the rest of the piece.
-    piece = concat([protocol.piece_header(range), file.read(range)])
+    piece = concat([protocol.piece_header(range), reader.read(range)])
     outcome = tasks.idle_write_timeout(options.write_timeout, () => Net.write(socket, piece))
     if outcome is not :sent { fail listener.EndReason.aborted }
   }

@@ -3,6 +3,7 @@
 import asyncio
 import os
 import random
+import shutil
 import subprocess
 import time
 
@@ -115,6 +116,62 @@ async def symbolic_links_are_refused():
         writer.close()
 
 
+async def change_during_download(change):
+    """Calls `change` after the first of two pieces. Returns what a new link and the old one get."""
+    with open("files/changing", "wb") as file:
+        file.write(b"old1old2")
+    await asyncio.sleep(0.05)  # A disk's clock only ticks every few milliseconds.
+    reader, writer = await asyncio.open_connection("127.0.0.1", PORT)
+    writer.write(b"get dsl 4 changing\n")
+    download_id = (await reader.readuntil(b"old1")).split()[1]
+    change("files/changing")
+
+    late_reader, late_writer = await asyncio.open_connection("127.0.0.1", PORT)
+    late_writer.write(b"join lte " + download_id + b"\n")
+    to_late_link = await late_reader.readline()
+    late_writer.close()
+
+    writer.write(b"got 0\n")
+    to_open_link = await reader.readline()
+    if to_open_link.startswith(b"piece"):
+        writer.write(b"got 4\n")
+    to_open_link += await reader.read()
+    writer.close()
+    return to_late_link, to_open_link
+
+
+def edit_and_put_time_back(path):
+    before = os.stat(path)
+    with open(path, "r+b") as file:
+        file.write(b"new1new2")
+    os.utime(path, ns=(before.st_atime_ns, before.st_mtime_ns))
+
+
+def rename_over(path):
+    """The new file has the old one's size and modification time."""
+    shutil.copy2(path, "files/draft")
+    edit_and_put_time_back("files/draft")
+    os.replace("files/draft", path)
+
+
+def move_aside_and_replace(path):
+    os.rename(path, "files/backup")
+    shutil.copy2("files/backup", path)
+    edit_and_put_time_back(path)
+
+
+async def a_hidden_edit_is_noticed():
+    replies = await change_during_download(edit_and_put_time_back)
+    assert replies == (b"error file changed\n", b"error file changed\n"), replies
+
+
+async def a_replaced_file_is_finished():
+    rest = b"piece 4 4\nold2link dsl useful 8 duplicate 0 unconfirmed 0\ndone\n"
+    for change in [rename_over, move_aside_and_replace]:
+        replies = await change_during_download(change)
+        assert replies == (b"error file changed\n", rest), replies
+
+
 def make_files():
     os.mkdir("files")
     for name, size in [("files/small", 200_001), ("files/medium", 8 * MB + 1), ("secret", 10)]:
@@ -139,6 +196,8 @@ def main():
             large_file_with_the_most_links,
             many_downloads_at_once,
             symbolic_links_are_refused,
+            a_replaced_file_is_finished,
+            a_hidden_edit_is_noticed,
         ]:
             start = time.monotonic()
             # This is less than the minute after which a stalled link is closed, so it takes a rescue.
