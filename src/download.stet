@@ -1,6 +1,6 @@
 // One download and its rules. It uses no port: the caller passes the time, and does the sending.
 import ./layout { Layout, Range }
-import ./ledger { Ledger }
+import ./ledger { Credit, Ledger, size_of }
 import ./link { Flight, Link }
 import ./protocol { Buffer, Contribution, LinkName, Refusal }
 import ./schedule
@@ -20,6 +20,36 @@ pub type Download { pub readonly ledger: Ledger, pub readonly links: List<Link> 
   claim every link in @links {
     if link.status is :stalled { not link.flights.is_empty() }
   }
+  // A link is never credited with more than it was sent, so the summary has no negative count.
+  claim every index, link in @links {
+    link.sent_flights <= link.flights.size
+      and @ledger.credits[index].useful
+          + @ledger.credits[index].duplicate
+          + bytes_in(@ledger.layout, link.flights[..link.sent_flights])
+        <= link.sent_bytes
+  }
+  // Only a confirmation delivers a piece or changes a credit, and a new link starts with none.
+  claim every method except [confirm] {
+    @ledger.layout == old @ledger.layout
+      and every piece: Size {
+        @ledger.is_confirmed(piece) == (old @ledger).is_confirmed(piece)
+      }
+      and every index: Size { @credit_of(index) == (old self).credit_of(index) }
+  }
+  // Only sending changes what a link has been sent, so that's kept through a loss or a reconnect.
+  claim every method except [take_range] {
+    every index: Size { @bytes_sent_on(index) == (old self).bytes_sent_on(index) }
+  }
+
+spec fn Download.credit_of(self, index: Size) -> Credit {
+  @ledger.credits.get(index) else Credit {}
+}
+
+spec fn Download.bytes_sent_on(self, index: Size) -> Int { @links.get(index)?.sent_bytes else 0 }
+
+spec fn bytes_in(layout: Layout, flights: [Flight]) -> Int {
+  flights.sum(flight => size_of(layout, flight.piece))
+}
 
 spec fn fits(ledger: Ledger, piece: Int) -> Bool {
   piece < ledger.layout.piece_count and piece < ledger.gap + ledger.layout.window
@@ -41,7 +71,8 @@ pub fn Download.join(edit self, name: LinkName) -> Seat fails Refusal {
   }
 
   claim every index, credit in old @ledger.credits { @ledger.credits[index] == credit }
-  claim if succeeds { @holds(result) }
+  claim if succeeds { @holds(result) and @links[result.link].name == name }
+  claim succeeds == (old @links.size < 32 or (old @links).any(link => link.name == name))
 
   if @links.find_where(link => link.name == name) is some(index) {
     edit link = @links[index]
@@ -173,6 +204,17 @@ pub fn Download.take_range(edit self, index: Size) -> Range? {
   claim (result is not none) == (old @links)[index].has_unsent()
   claim identical(@ledger, old @ledger)
 
+  // It's the link's next piece, and counts as sent on this link alone.
+  claim if result is some(range) {
+    range
+      == @ledger.layout.range((old @links)[index].flights[(old @links)[index].sent_flights].piece)
+  }
+
+  claim every other: Size {
+    @bytes_sent_on(other) - (old self).bytes_sent_on(other)
+      == if other == index and result is some(range) { range.size() } else { 0 }
+  }
+
   edit link = @links[index]
   flight = try link.flights.get(link.sent_flights)
   range = @ledger.layout.range(flight.piece)
@@ -193,6 +235,18 @@ pub fn Download.confirm(edit self, index: Size, offset: Int, now: MonotonicTime)
     other == index or @ledger.credits[other] == credit
   }
 
+  // The piece is useful if no link had confirmed it before, and otherwise it's a duplicate.
+  claim if succeeds {
+    piece = (old @links)[index].flights[0].piece
+    size = size_of(@ledger.layout, piece)
+    (was, credit) = ((old @ledger).credits[index], @ledger.credits[index])
+    if (old @ledger).is_confirmed(piece) {
+      credit.useful == was.useful and credit.duplicate == was.duplicate + size
+    } else {
+      credit.useful == was.useful + size and credit.duplicate == was.duplicate
+    }
+  }
+
   // Only a piece that this link was carrying, and that the client named, becomes confirmed.
   claim every piece: Size {
     if @ledger.is_confirmed(piece) != (old @ledger).is_confirmed(piece) {
@@ -205,15 +259,22 @@ pub fn Download.confirm(edit self, index: Size, offset: Int, now: MonotonicTime)
     fail Refusal.bad_confirmation
   }
 
-  @ledger.confirm(index, link.land(now))
+  spec sent = link.flights[..link.sent_flights]
+  piece = link.land(now)
+  prove link.flights[..link.sent_flights] == sent[1..]
+  prove bytes_in(@ledger.layout, sent)
+    == size_of(@ledger.layout, piece) + bytes_in(@ledger.layout, sent[1..])
+  @ledger.confirm(index, piece)
 }
 
 pub fn Download.summary(self) -> List<Contribution> {
+  claim never panics
   claim result.size == @links.size
   claim every index, each in result {
     each.link == @links[index].name
       and each.useful == @ledger.credits[index].useful
       and each.duplicate == @ledger.credits[index].duplicate
+      and each.useful + each.duplicate + each.unconfirmed == @links[index].sent_bytes
   }
 
   claim if @ledger.is_complete() { result.sum(each => each.useful) == @ledger.layout.file_size }

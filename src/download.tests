@@ -62,6 +62,17 @@ test "a link that reconnects replaces its old connection, and keeps its credit" 
   expect download.summary().map(each => (each.useful, each.duplicate)) == [(10_240, 0)]
 }
 
+test "what a link left unconfirmed is still counted after it reconnects" {
+  var download = with_links(["dsl"])
+  expect download.send_all(0) == [0, 1024]
+  download.confirm(0, 0, Clock.monotonic())
+  if each(false, true) { download.lose(0) }
+  _ = download.join("dsl")
+  download.drain(0)
+  expect download.summary()
+    == [Contribution { link: "dsl", useful: 10_240, duplicate: 0, unconfirmed: 1024 }]
+}
+
 test "a download takes 32 names, and those can still reconnect" {
   var download = with_links(List.filled_by(32, i => "link{i}"))
   expect download.join("another") fails :too_many_links

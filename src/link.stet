@@ -78,6 +78,9 @@ pub fn Link.give(edit self, piece: Size, now: MonotonicTime) {
 
 // Removes the oldest flight, which the client has just confirmed, and returns its piece.
 pub fn Link.land(edit self, now: MonotonicTime) -> Size {
+  claim result == (old @flights)[0].piece and @flights == (old @flights)[1..]
+  claim @sent_flights == old @sent_flights - 1 and @sent_bytes == old @sent_bytes and @is_active()
+
   @gauge.record(@flights[0].given_at, @confirmed_at, now, @flights.size)
   @confirmed_at = now
   @status = :active

@@ -135,6 +135,7 @@ test "a link that reconnects takes over from its old connection" with scenarios 
     expect receive("a") == "error replaced\n"
     replies = drain("b", second)
     expect assembled(replies) == digits and pieces_in(replies).size == 10
+    expect replies.ends_with("link dsl useful 10240 duplicate 0 unconfirmed 2048\ndone\n")
   })
 }
 
