@@ -156,6 +156,21 @@ spec fn Download.needs_link(self, piece: Size) -> Bool {
   fits(@ledger, piece) and not @ledger.is_confirmed(piece) and not is_on_its_way(@links, piece)
 }
 
+// A link holds up the rest when it carries the gap and nothing else can be sent.
+spec fn Download.is_held_up_by(self, link: Link) -> Bool {
+  schedule.is_carrier(link, @ledger.gap) and every piece: Size { not @needs_link(piece) }
+}
+
+// The links as they are once any that's due for a rescue has been marked as stalled.
+spec fn Download.after_rescue(self, now: MonotonicTime) -> [Link] {
+  is_due = schedule.is_worth_rescuing(@links, @ledger.gap, now)
+  @links.map(link => if is_due and @is_held_up_by(link) {
+    Link { ..link, status: :stalled }
+  } else {
+    link
+  })
+}
+
 spec fn Download.is_moving(self) -> Bool {
   any link in @links { link.status is not :lost and not link.flights.is_empty() }
 }
@@ -168,6 +183,16 @@ pub fn Download.dispatch(edit self, now: MonotonicTime) {
   // The download is never left standing still while it has a link.
   claim @ledger.is_complete() or (old self).is_deserted() or @is_moving()
 
+  // A link is only given up on when it holds up the rest, and another link can take over.
+  claim every index, link in old @links {
+    if @links[index].status != link.status {
+      (old self).is_held_up_by(link) and any other in @links { other.is_active() }
+    }
+  }
+
+  // It is given up on as soon as that's worth it.
+  claim every index, link in (old self).after_rescue(now) { @links[index].status == link.status }
+
   @rescue_gap(now)
   @assign_waiting(now)
 }
@@ -176,6 +201,7 @@ pub fn Download.dispatch(edit self, now: MonotonicTime) {
 // pieces are stuck behind it, so all of them go back to waiting, and not one for each round trip.
 fn Download.rescue_gap(edit self, now: MonotonicTime) {
   claim identical(@ledger, old @ledger) and @is_deserted() == (old self).is_deserted()
+  claim @links == (old self).after_rescue(now)
 
   gap = @ledger.gap
   if not schedule.is_worth_rescuing(@links, gap, now) or not @waiting().is_empty() { return }

@@ -29,6 +29,25 @@ test "nothing is sent beyond the buffer while the gap stays open" {
   expect download.send_all(0).size * 1024 + download.summary()[1].useful == 4096
 }
 
+test "a late link isn't rescued until there's nothing else to send" {
+  var download = Download(10_240, 8192)
+  _ = download.join("dsl")
+  download.dispatch(Clock.monotonic())
+  expect download.send_all(0) == [0, 1024]
+
+  _ = download.join("lte")
+  later = Clock.monotonic() + 6s
+  var offsets = List<Int>()
+  download.dispatch(later)
+  while download.take_range(1) is some(range) {
+    offsets.push(range.start)
+    download.confirm(1, range.start, later)
+    download.dispatch(later)
+  }
+
+  expect offsets.map(offset => offset / 1024) == [2, 3, 4, 5, 6, 7, 0, 1, 8, 9]
+}
+
 test "a lost link's pieces go to the one that's left" {
   var download = with_links(["dsl", "lte"])
   stranded = download.send_all(0).size * 1024

@@ -204,9 +204,35 @@ spec fn explains(
 // Whether another link should deliver this piece in well under half the time that it still needs,
 // or is idle while the piece is very late.
 pub fn is_worth_rescuing(links: [Link], piece: Size, now: MonotonicTime) -> Bool {
+  claim if links.any(link => is_carrier(link, piece)) {
+    result == (has_quicker_link(links, piece, now) or is_long_overdue(links, piece, now))
+  }
+
   var as_planned = MonotonicTime.distant_future(), if_rescued = MonotonicTime.distant_future()
   var is_very_late = true, has_idle_link = false
-  for link in links {
+  for index, link in links {
+    invariant every each in links[..index] {
+      if is_carrier(each, piece) {
+        as_planned <= arrival_of(each, piece, now)
+      } else if each.is_active() {
+        if_rescued <= each.next_arrival(now)
+      }
+    }
+
+    invariant as_planned == MonotonicTime.distant_future() or any each in links[..index] {
+      is_carrier(each, piece) and as_planned == arrival_of(each, piece, now)
+    }
+
+    invariant if_rescued == MonotonicTime.distant_future() or any each in links[..index] {
+      each.is_active() and not each.carries(piece) and if_rescued == each.next_arrival(now)
+    }
+
+    invariant has_idle_link
+      == any each in links[..index] { each.is_active() and each.flights.is_empty() }
+    invariant is_very_late == every each in links[..index] {
+      if is_carrier(each, piece) { each.lateness(now) >= 5s }
+    }
+
     if not link.is_active() { continue }
     if link.flights.find_where(flight => flight.piece == piece) is some(position) {
       as_planned = min(as_planned, link.arrival_of_first(position + 1, now))
@@ -218,4 +244,29 @@ pub fn is_worth_rescuing(links: [Link], piece: Size, now: MonotonicTime) -> Bool
   }
 
   as_planned - now > (if_rescued - now) * 2 + rescue_margin or (is_very_late and has_idle_link)
+}
+
+pub spec fn is_carrier(link: Link, piece: Size) -> Bool { link.is_active() and link.carries(piece) }
+
+spec fn arrival_of(link: Link, piece: Size, now: MonotonicTime) -> MonotonicTime {
+  position = link.flights.find_where(flight => flight.piece == piece)
+    else return MonotonicTime.distant_future()
+
+  link.arrival_of_first(position + 1, now)
+}
+
+spec fn has_quicker_link(links: [Link], piece: Size, now: MonotonicTime) -> Bool {
+  any other in links {
+    other.is_active() and not other.carries(piece) and every link in links {
+      if is_carrier(link, piece) {
+        arrival_of(link, piece, now) - now > (other.next_arrival(now) - now) * 2 + 200ms
+      }
+    }
+  }
+}
+
+spec fn is_long_overdue(links: [Link], piece: Size, now: MonotonicTime) -> Bool {
+  links.any(link => link.is_active() and link.flights.is_empty()) and every link in links {
+    if is_carrier(link, piece) { link.lateness(now) >= 5s }
+  }
 }
