@@ -3,7 +3,7 @@ import ./layout { Layout, Range }
 import ./ledger { Credit, Ledger, size_of }
 import ./link { Flight, Link }
 import ./protocol { Buffer, Contribution, LinkName, Refusal }
-import ./schedule
+import ./schedule { Assignment }
 
 const max_links = 32
 
@@ -39,6 +39,14 @@ pub type Download { pub readonly ledger: Ledger, pub readonly links: List<Link> 
   // Only sending changes what a link has been sent, so that's kept through a loss or a reconnect.
   claim every method except [take_range] {
     every index: Size { @bytes_sent_on(index) == (old self).bytes_sent_on(index) }
+  }
+  // Only a dispatch gives a link a piece, or gives up on one.
+  claim every method except [dispatch, rescue_gap, assign_waiting] {
+    every index, link in @links {
+      was = (old @links).get(index) else Link { name: link.name }
+      link.flights.all(flight => was.flights.has(flight))
+        and if link.status is :stalled { was.status is :stalled }
+    }
   }
 
 spec fn Download.credit_of(self, index: Size) -> Credit {
@@ -138,6 +146,8 @@ fn on_their_way(links: [Link], first: Size, end: Size) -> List<Bool> {
 // for a lost link's pieces to be left out of.
 fn Download.waiting(self) -> List<Size> {
   claim every piece: Size { result.has(piece) == @needs_link(piece) }
+  claim result == unserved(@ledger, @links, @ledger.window_end())
+  claim schedule.is_rising(result)
 
   first = @ledger.gap
   end = @ledger.window_end()
@@ -145,6 +155,7 @@ fn Download.waiting(self) -> List<Size> {
   var pieces = List<Size>()
   for piece in first..end {
     invariant every each: Size { pieces.has(each) == (each < piece and @needs_link(each)) }
+    invariant pieces == unserved(@ledger, @links, piece)
 
     if not is_carried[piece - first] and not @ledger.is_confirmed(piece) { pieces.push(piece) }
   }
@@ -154,6 +165,44 @@ fn Download.waiting(self) -> List<Size> {
 
 spec fn Download.needs_link(self, piece: Size) -> Bool {
   fits(@ledger, piece) and not @ledger.is_confirmed(piece) and not is_on_its_way(@links, piece)
+}
+
+// The undelivered pieces before `end` that no active link carries, most urgent first.
+spec fn unserved(ledger: Ledger, links: [Link], end: Size) -> [Size] {
+  if end <= ledger.gap { return [] }
+  piece = end - 1
+  is_served = ledger.is_confirmed(piece) or is_on_its_way(links, piece)
+  unserved(ledger, links, piece) + if is_served { [] } else { [piece] }
+}
+
+// Whether `after` is `before` with each waiting piece given to the link that should deliver it
+// soonest.
+spec fn is_dealt(ledger: Ledger, before: [Link], after: [Link], now: MonotonicTime) -> Bool {
+  any assignments: List<Assignment> {
+    schedule.is_soonest_first(
+      before,
+      unserved(ledger, before, ledger.window_end()),
+      assignments,
+      now,
+    ) and is_given(before, after, assignments, now)
+  }
+}
+
+spec fn is_given(
+  before: [Link],
+  after: [Link],
+  assignments: [Assignment],
+  now: MonotonicTime,
+) -> Bool {
+  after.size == before.size and every index, link in before {
+    after[index].flights == link.flights + new_flights(assignments, index, now)
+  }
+}
+
+spec fn new_flights(assignments: [Assignment], link: Size, now: MonotonicTime) -> [Flight] {
+  last = assignments.last() else return []
+  new_flights(assignments[..assignments.size - 1], link, now)
+    + if last.link == link { [Flight { piece: last.piece, given_at: now }] } else { [] }
 }
 
 // A link holds up the rest when it carries the gap and nothing else can be sent.
@@ -175,6 +224,20 @@ spec fn Download.is_moving(self) -> Bool {
   any link in @links { link.status is not :lost and not link.flights.is_empty() }
 }
 
+// No new flight is of a piece that's been delivered, or that another active link carries.
+spec fn gives_no_copies(ledger: Ledger, before: [Link], after: [Link]) -> Bool {
+  after.size == before.size and every index, link in after {
+    every at in before[index].flights.size..link.flights.size {
+      piece = link.flights[at].piece
+      link.is_active() and not ledger.is_confirmed(piece) and every other_index, other in after {
+        every other_at, flight in other.flights {
+          if other.is_active() and flight.piece == piece { other_index == index and other_at == at }
+        }
+      }
+    }
+  }
+}
+
 // Hands out what can be sent now. Call it after a join, a loss or a confirmation, and when a link's
 // patience runs out.
 pub fn Download.dispatch(edit self, now: MonotonicTime) {
@@ -190,8 +253,12 @@ pub fn Download.dispatch(edit self, now: MonotonicTime) {
     }
   }
 
-  // It is given up on as soon as that's worth it.
+  // Such a link is given up on whenever a rescue is worth it.
   claim every index, link in (old self).after_rescue(now) { @links[index].status == link.status }
+
+  // Each piece then goes to the link that should deliver it soonest.
+  claim is_dealt(@ledger, (old self).after_rescue(now), @links, now)
+  claim gives_no_copies(@ledger, old @links, @links)
 
   @rescue_gap(now)
   @assign_waiting(now)
@@ -213,9 +280,20 @@ fn Download.rescue_gap(edit self, now: MonotonicTime) {
 fn Download.assign_waiting(edit self, now: MonotonicTime) {
   claim identical(@ledger, old @ledger)
   claim @ledger.is_complete() or (old self).is_deserted() or @is_moving()
+  claim is_dealt(@ledger, old @links, @links, now)
+  claim gives_no_copies(@ledger, old @links, @links)
 
   prove @ledger.is_complete() or @is_moving() or @needs_link(@ledger.gap)
-  for assignment in schedule.plan(@links, @waiting(), now) {
+  assignments = schedule.plan(@links, @waiting(), now)
+  prove every i in 0..assignments.size {
+    every j in 0..i { assignments[j].piece < assignments[i].piece }
+  }
+
+  for at, assignment in assignments {
+    invariant is_given(old @links, @links, assignments[..at], now)
+    invariant gives_no_copies(@ledger, old @links, @links)
+    invariant every each in assignments[at..] { not is_on_its_way(@links, each.piece) }
+
     @links[assignment.link].give(assignment.piece, now)
   }
 }

@@ -42,6 +42,12 @@ spec fn is_one_each(bids: [Bid], links: [Link]) -> Bool {
     }
 }
 
+pub spec fn is_rising(pieces: [Size]) -> Bool {
+  every i in 0..pieces.size {
+    every j in 0..i { pieces[j] < pieces[i] }
+  }
+}
+
 spec fn are_idle(links: [Link]) -> Bool {
   every link in links {
     if link.is_active() { link.flights.is_empty() }
@@ -90,6 +96,13 @@ pub fn plan(links: [Link], waiting: [Size], now: MonotonicTime) -> List<Assignme
     waiting.has(each.piece) and each.link < links.size and links[each.link].is_active()
   }
 
+  // No piece is given twice.
+  claim if is_rising(waiting) {
+    every i in 0..result.size {
+      every j in 0..i { result[j].piece < result[i].piece }
+    }
+  }
+
   // A piece isn't left waiting when every link is idle.
   claim if not waiting.is_empty() and links.any(link => link.is_active()) and are_idle(links) {
     not result.is_empty()
@@ -104,6 +117,15 @@ pub fn plan(links: [Link], waiting: [Size], now: MonotonicTime) -> List<Assignme
       and are_current(bids, links, picks, now)
     invariant are_best(links, waiting, picks, now)
       and assignments == handed_out(links, waiting, picks, now)
+    invariant if is_rising(waiting) {
+      (every each in assignments {
+        every later in waiting[position..] { each.piece < later }
+      })
+        and every i in 0..assignments.size {
+          every j in 0..i { assignments[j].piece < assignments[i].piece }
+        }
+    }
+
     invariant if position == 0 { bids == first_bids }
     invariant if position > 0 and are_idle(links) { not assignments.is_empty() }
 
