@@ -79,6 +79,7 @@ pub fn Download.join(edit self, name: LinkName) -> Seat fails Refusal {
   }
 
   claim every index, credit in old @ledger.credits { @ledger.credits[index] == credit }
+  claim if fails { identical(self, old self) }
   claim if succeeds { @holds(result) and @links[result.link].name == name }
   claim succeeds == (old @links.size < 32 or (old @links).any(link => link.name == name))
 
@@ -220,7 +221,7 @@ spec fn Download.after_rescue(self, now: MonotonicTime) -> [Link] {
   })
 }
 
-spec fn Download.is_moving(self) -> Bool {
+pub spec fn Download.is_moving(self) -> Bool {
   any link in @links { link.status is not :lost and not link.flights.is_empty() }
 }
 
@@ -329,7 +330,7 @@ pub fn Download.take_range(edit self, index: Size) -> Range? {
 
 // The client has received the piece at `offset`, which has to be the oldest one sent on this link.
 pub fn Download.confirm(edit self, index: Size, offset: Int, now: MonotonicTime) fails Refusal {
-  claim if fails { identical(self, old self) }
+  claim if fails { identical(self, old self) } else { @links[index].is_active() }
   claim @ledger.layout == old @ledger.layout
   claim succeeds
     == ((old @links)[index].sent_flights > 0

@@ -25,6 +25,12 @@ fn news_for(id: Str, link: Size) -> tasks.Notify { changed.derive_from_text("{id
 data Entry { origin: Origin, download: Download }
 
 pub type State { entries: Table<Text, Entry> = Table() }
+  // Whatever has just happened, an unfinished download has a piece out on a link that's still here.
+  claim every id: Text {
+    if @entries.get(id) is some(entry) {
+      entry.download.ledger.is_complete() or entry.download.is_moving()
+    }
+  }
 
 fn State.visit_tables(edit self, edit visitor: Visitor) { @entries.visit(edit visitor) }
 
@@ -40,8 +46,8 @@ pub fn State.start(
 ) -> Place {
   var download = Download(origin.version.size, buffer)
   seat = download.join(link)
+  dispatch(edit download, edit tx, id)
   @entries.put(id, Entry { origin, download })
-  @dispatch(edit tx, id)
   Place { id, seat }
 }
 
@@ -55,18 +61,36 @@ pub fn State.origin(self, id: Str) -> Origin {
 // `version` is that of the file which the joining link has opened.
 pub fn State.join(edit self, edit tx: Tx, id: Str, version: Version, link: LinkName) -> Place {
   if version != @origin(id).version { fail Refusal.file_changed }
-  place = Place { id, seat: @entries.at_to_edit(id).download.join(link) }
+  edit download = @entries.at_to_edit(id).download
+  place = Place { id, seat: download.join(link) }
   tx.wake_all(place.news())  // It may have replaced a connection.
-  @dispatch(edit tx, id)
+  dispatch(edit download, edit tx, id)
   place
 }
 
 // Does nothing for a connection that has already left, or been replaced.
 pub fn State.leave(edit self, edit tx: Tx, place: Place) {
+  // While another link is here, the download stays, with all that's been delivered and credited.
+  claim every id: Text {
+    if (old @entries).get(id) is some(was) {
+      if id != place.id or any index, link in was.download.links {
+        index != place.seat.link and link.status is not :lost
+      } {
+        @entries.get(id) is some(entry) and identical(entry.download.ledger, was.download.ledger)
+      }
+    }
+  }
+
+  claim not @holds(place)
+
   if not @holds(place) { return }
   edit download = @entries.at_to_edit(place.id).download
   download.lose(place.seat.link)
-  if download.is_deserted() { @entries.remove(place.id) } else { @dispatch(edit tx, place.id) }
+  if download.is_deserted() {
+    @entries.remove(place.id)
+  } else {
+    dispatch(edit download, edit tx, place.id)
+  }
 }
 
 fn State.holds(self, place: Place) -> Bool {
@@ -89,8 +113,9 @@ pub fn State.take_range(edit self, place: Place) -> Range? {
 
 pub fn State.confirm(edit self, edit tx: Tx, place: Place, offset: Int) {
   if not @is_running(place) { return }
-  @entries.at_to_edit(place.id).download.confirm(place.seat.link, offset, Clock.monotonic())
-  @dispatch(edit tx, place.id)
+  edit download = @entries.at_to_edit(place.id).download
+  download.confirm(place.seat.link, offset, Clock.monotonic())
+  dispatch(edit download, edit tx, place.id)
 }
 
 // How long the connection may wait for a confirmation before it calls `check_progress`.
@@ -103,7 +128,7 @@ pub fn State.check_progress(edit self, edit tx: Tx, place: Place) {
   if not @is_running(place) { return }
   link = @entries.at(place.id).download.links[place.seat.link]
   if link.silence_left(Clock.monotonic()) <= 0s { fail Refusal.timed_out }
-  @dispatch(edit tx, place.id)
+  dispatch(edit @entries.at_to_edit(place.id).download, edit tx, place.id)
 }
 
 // Call this once the connection is no longer running.
@@ -114,8 +139,11 @@ pub fn State.summary(self, place: Place) -> List<Contribution> {
   @entries.at(place.id).download.summary()
 }
 
-fn State.dispatch(edit self, edit tx: Tx, id: Str) {
-  edit download = @entries.at_to_edit(id).download
+fn dispatch(edit download: Download, edit tx: Tx, id: Str) {
+  proved require not download.is_deserted()
+  claim download.ledger.is_complete() or download.is_moving()
+  claim identical(download.ledger, old download.ledger)
+
   download.dispatch(Clock.monotonic())
   for index, link in download.links {
     if link.has_unsent() or download.ledger.is_complete() { tx.wake_all(news_for(id, index)) }
