@@ -1,11 +1,20 @@
 // Starts the server.
 import cli
+import codec
 import net
 import tasks
 import server/listener
 import ./source
 import ./state { Shared }
 import ./talk
+
+// A download's id is 16 bytes from the system's random source, and nothing else.
+claim before state.State.start(id: id) {
+  any Random.bytes(count) returned bytes { count == 16 and id == codec.hex(bytes) }
+}
+
+// Only source.stet reads files, and it opens each through an io.Folder, which no path can leave.
+claim never uses files except [source.check_folder, source.open, source.Reader.read]
 
 // Serves each download across several of the caller's connections at once.
 data Options is cli.Cli {

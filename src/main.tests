@@ -70,6 +70,22 @@ test "each download gets its own long id, and the file's size" with scenarios {
   })
 }
 
+test "no part of an id is the same from one download to the next" with scenarios {
+  with_server(() => {
+    ids = List.filled_by(12, n => id_in(send("link{n}", "get dsl 10 alphabet\n")))
+    for at in 0..32 { expect Set.of(ids.map(id => id[at])).size > 3 }
+  })
+}
+
+test "an id that's nearly right doesn't join" with scenarios {
+  with_server(() => {
+    id = id_in(send("a", "get dsl 10 alphabet\n"))
+    guess = each(copy id[..31], copy id[1..], id + "0", id + " ", id[..31] + "x", id.upper_ascii())
+    expect send("b", "join lte {guess}\n") == "error no such download\n"
+    expect send("c", "join lte {id}\n").starts_with("download {id} 26\n")
+  })
+}
+
 test "one link gets the file a buffer at a time, and then the summary" with scenarios {
   with_server(() => {
     reply = send("a", "get dsl 10 alphabet\n")

@@ -15,6 +15,9 @@ pub fn check_folder(folder: Path) { _ = io.Folder.open_to_read(folder) }
 
 // An io.Folder follows no symbolic link, and no path can lead out of it.
 pub fn open(folder: Path, path: Str) -> Source fails Refusal {
+  claim before io.Folder.open_to_read(opened) { opened == folder }
+  claim never uses files except [io.Folder.open_to_read, io.Folder.open, file_details.metadata_of]
+
   name = system.decode_file_name(path.bytes)
   {
     file = io.Folder.open_to_read(folder).open(name)

@@ -60,6 +60,16 @@ pub fn State.origin(self, id: Str) -> Origin {
 
 // `version` is that of the file which the joining link has opened.
 pub fn State.join(edit self, edit tx: Tx, id: Str, version: Version, link: LinkName) -> Place {
+  // It takes the download's exact id and the same version of its file, and touches no other
+  // download.
+  claim if succeeds {
+    result.id == id and (old @entries).get(id) is some(entry) and entry.origin.version == version
+  }
+
+  claim every other: Text {
+    other == id or identical(@entries.get(other), (old @entries).get(other))
+  }
+
   if version != @origin(id).version { fail Refusal.file_changed }
   edit download = @entries.at_to_edit(id).download
   place = Place { id, seat: download.join(link) }

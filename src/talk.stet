@@ -40,6 +40,17 @@ fn serve_link(edit connection: listener.Connection, folder: Path) {
 }
 
 fn start(folder: Path, path: Str, buffer: Buffer, link: LinkName) -> (Source, Place) {
+  // The id is drawn for this download, which is of the file and the buffer that were asked for.
+  claim before state.State.start(id: id, origin: origin, buffer: size) {
+    last Random.bytes returned bytes
+      and id == codec.hex(bytes)
+      and size == buffer
+      and origin.path == path
+      and any source.open(_, opened) returned file {
+        opened == path and origin.version == file.version
+      }
+  }
+
   if not config.has_memory_for_growth() { fail Refusal.full }
   file = source.open(folder, path)
   id = codec.hex(Random.bytes(16))
