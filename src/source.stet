@@ -50,6 +50,7 @@ fn Source.standing(self) -> Standing {
 
 // Reads a Source for as long as its contents stay as they were when it was opened.
 pub type Reader { source: read Source, version: Version, standing: Standing }
+  claim @version == Version { ..@source.version, changed: @version.changed }
 
 pub fn Source.reader(self) -> Reader {
   Reader { source: self, version: @version, standing: :in_place }
@@ -57,6 +58,21 @@ pub fn Source.reader(self) -> Reader {
 
 // The version is compared after the read, so that a change during the read is noticed too.
 pub fn Reader.read(edit self, range: Range) -> List<u8> fails Refusal {
+  // The bytes are that range's, and the version was still the same once they'd been read.
+  claim if succeeds {
+    any io.File.read_exact(_, at, size) returned bytes {
+      at == range.start and size == range.size() and bytes == result
+    }
+  }
+
+  claim if succeeds {
+    after io.File.read_exact returned _ {
+      any version_of returned found { found == @version }
+    }
+  }
+
+  claim @version == old @version or Int(@standing) > Int(old @standing)
+
   {
     bytes = @source.file.read_exact(range.start, range.size()) else fail Refusal.file_changed
     version = version_of(@source.file)

@@ -117,6 +117,14 @@ pub fn State.has_news(self, place: Place) -> Bool {
 }
 
 pub fn State.take_range(edit self, place: Place) -> Range? {
+  claim if result is some(range) {
+    (old self).is_running(place)
+      and @entries.get(place.id) is some(entry)
+      and range.end
+        <= entry.download.ledger.layout.start(entry.download.ledger.gap)
+          + entry.download.ledger.layout.buffer
+  }
+
   if not @is_running(place) { return none }
   @entries.at_to_edit(place.id).download.take_range(place.seat.link)
 }

@@ -99,6 +99,15 @@ fn read_confirmations(edit connection: listener.Connection, place: Place) {
 fn has_news(place: Place) -> Bool { shared_state.read(Shared, state => state.has_news(place)) }
 
 fn send_pieces(socket: net.ConnId, place: Place, file: Source) {
+  // All that it writes is the range that it last took: its header, and then what was read for it.
+  claim before Net.write(_, piece) {
+    last state.State.take_range returned taken
+      and taken is some(range)
+      and last source.Reader.read(_, wanted) returned bytes
+      and wanted == range
+      and piece == protocol.piece_header(range).bytes + bytes
+  }
+
   var reader = file.reader()
   while place.news().wait_until(forever, () => has_news(place)) {
     range = shared_state.change(Shared, (state, _) => state.take_range(place)) else return
