@@ -82,3 +82,10 @@ test "a change of permissions counts as an edit, since it could hide one" {
   file_details.chmod("files/map", 0o640)
   expect reader.read(whole) fails :file_changed
 }
+
+test "a disk that fails gives no bytes" {
+  source = open_map()
+  var reader = source.reader()
+  Disk.read_at.answer_next(:failed(:other))
+  expect reader.read(whole) fails :unreadable
+}

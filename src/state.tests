@@ -23,3 +23,130 @@ test "a lost link's piece goes to another at once, and not at its next check" {
   state.leave(edit tx, dsl)
   expect state.has_news(lte) and state.send_all(lte) == [0]
 }
+
+test "once the file is complete, no link can join and a late copy changes no summary" {
+  var state = State {}, tx = Tx.for_test()
+  origin = Origin { path: "map", version: Version { ..version, size: 10 } }
+  dsl = state.start(edit tx, "id", origin, 1024, "dsl")
+  lte = state.join(edit tx, "id", origin.version, "lte")
+  expect state.send_all(dsl) == [0]
+  _ = tasks.sleep(6s)
+  state.check_progress(edit tx, lte)
+  expect state.send_all(lte) == [0]
+  state.confirm(edit tx, lte, 0)
+
+  summary = state.summary(lte)
+  state.confirm(edit tx, dsl, 0)
+  expect state.join(edit tx, "id", origin.version, "satellite") fails :no_such_download
+  state.leave(edit tx, lte)
+  _ = tasks.sleep(60s)
+  state.check_progress(edit tx, dsl)
+  expect state.summary(dsl) == summary
+}
+
+type Name = dsl | lte | satellite
+
+// A step names any connection so far, even one that has left or been replaced.
+type Step = join(Name) | leave(u8) | receive(u8) | confirm(u8) | wait(u8)
+
+// What the client knows of one connection.
+data Connection { name: Name, place: Place, is_open: Bool = true, unconfirmed: List<Range> = [] }
+
+// A client that keeps its own account of a download, and shares no rule with the server.
+data Client {
+  connections: List<Connection>,
+  buffer: Int,
+  has_byte: List<Bool> = List.filled(version.size, false),
+  sent: [Int; 3] = [0; 3],
+  useful: [Int; 3] = [0; 3],
+  duplicate: [Int; 3] = [0; 3],
+}
+
+fn Client.first_missing(self) -> Int { @has_byte.find(false) else version.size }
+
+fn Client.is_done(self) -> Bool { @first_missing() == version.size }
+
+fn Client.join(edit self, edit state: State, edit tx: Tx, name: Name) {
+  for edit each in @connections {
+    if each.name == name { each.is_open = false }
+  }
+
+  @connections.push(Connection { name, place: state.join(edit tx, "id", version, name.name) })
+}
+
+fn Client.receive(edit self, edit state: State, index: Size) {
+  range = state.take_range(@connections[index].place) else return
+  expect @connections[index].is_open and range.end - @first_missing() <= @buffer
+  @connections[index].unconfirmed.push(range)
+  @sent[Int(@connections[index].name)] += range.size()
+}
+
+fn Client.confirm(edit self, edit state: State, edit tx: Tx, index: Size) {
+  edit connection = @connections[index]
+  if connection.unconfirmed.is_empty() { return }
+  range = connection.unconfirmed.remove(0)
+  state.confirm(edit tx, connection.place, range.start)
+  if not connection.is_open { return }
+  link = Int(connection.name)
+  for edit has in @has_byte[range.start..range.end] {
+    if has { @duplicate[link] += 1 } else { @useful[link] += 1 }
+    has = true
+  }
+}
+
+fn Client.take_step(edit self, edit state: State, edit tx: Tx, step: Step) {
+  count = @connections.size
+  match step {
+    :join(name) => @join(edit state, edit tx, name)
+    :receive(n) => @receive(edit state, n % count)
+    :confirm(n) => @confirm(edit state, edit tx, n % count)
+    :leave(n) => {
+      // The last open connection stays, since the rules promise nothing without one.
+      if @connections[n % count].is_open and @connections.count(each => each.is_open) == 1 {
+        return
+      }
+
+      @connections[n % count].is_open = false
+      state.leave(edit tx, @connections[n % count].place)
+    }
+    :wait(tenths) => _ = tasks.sleep(100ms * tenths)
+  }
+}
+
+type SmallBuffer = Int where 500 <= it <= 6000
+
+test "after any joins, losses and reconnects, one link can finish while the rest stall" (
+  steps: List<Step>,
+  buffer: SmallBuffer,
+  survivor: u8,
+) {
+  var state = State {}, tx = Tx.for_test()
+  place = state.start(edit tx, "id", Origin { path: "map", version }, buffer, "dsl")
+  var client = Client { connections: [Connection { name: :dsl, place }], buffer }
+  for step in steps {
+    if not client.is_done() { client.take_step(edit state, edit tx, step) }
+  }
+
+  open = client.connections.filter(each => each.is_open)
+  last = open[survivor % open.size].place
+  index = client.connections.find_where(each => each.place == last) else panic("it's open")
+  deadline = Clock.monotonic() + 1h
+  while not client.is_done() {
+    expect Clock.monotonic() < deadline
+    client.receive(edit state, index)
+    client.confirm(edit state, edit tx, index)
+    if not state.has_news(last) and client.connections[index].unconfirmed.is_empty() {
+      _ = tasks.sleep(1s)
+      state.check_progress(edit tx, last)
+    }
+  }
+
+  summary = state.summary(last)
+  expect Set.of(summary.map(each => each.link[..]))
+    == Set.of(client.connections.map(each => each.name.name))
+  for each in summary {
+    link = Int(Name.from_name(each.link) else panic("an unknown link"))
+    expect (each.useful, each.duplicate) == (client.useful[link], client.duplicate[link])
+    expect each.unconfirmed == client.sent[link] - each.useful - each.duplicate
+  }
+}
