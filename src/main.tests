@@ -131,6 +131,16 @@ test "a link that confirms nothing for a minute is closed" with scenarios {
   })
 }
 
+test "a slow link stays open while it confirms a piece each minute" with scenarios {
+  with_server(() => {
+    expect pieces_in(send("a", "get dsl 4096 digits\n")).map(piece => piece.0) == [0, 1024]
+    wait(50s)
+    _ = send("a", "got 0\n")
+    wait(50s)
+    expect send("a", "got 1024\n").starts_with("piece 2048 1024\n")
+  })
+}
+
 test "the download carries on when the link that started it is lost" with scenarios {
   with_server(() => {
     first = send("a", "get dsl 4096 digits\n")
@@ -152,6 +162,16 @@ test "a link that reconnects takes over from its old connection" with scenarios 
     replies = drain("b", second)
     expect assembled(replies) == digits and pieces_in(replies).size == 10
     expect replies.ends_with("link dsl useful 10240 duplicate 0 unconfirmed 2048\ndone\n")
+  })
+}
+
+test "an old connection is ended at once, though its successor has nothing to send" with scenarios {
+  with_server(() => {
+    id = id_in(send("a", "get dsl 13 alphabet\n"))
+    _ = send("b", "join lte {id}\n")
+    expect receive("b") == "piece 0 13\nabcdefghijklm"
+    expect write_bytes("c", "join dsl {id}\n", 10ms).bytes() == "download {id} 26\n"
+    expect write_bytes("a", "", 10ms).bytes() == "error replaced\n"
   })
 }
 

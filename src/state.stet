@@ -31,6 +31,16 @@ pub type State { entries: Table<Text, Entry> = Table() }
       entry.download.ledger.is_complete() or entry.download.is_moving()
     }
   }
+  // A download keeps the file and the buffer that it started with.
+  claim every method except [start, visit_tables] {
+    every id: Text {
+      if @entries.get(id) is some(entry) {
+        (old @entries).get(id) is some(was)
+          and entry.origin == was.origin
+          and entry.download.ledger.layout == was.download.ledger.layout
+      }
+    }
+  }
 
 fn State.visit_tables(edit self, edit visitor: Visitor) { @entries.visit(edit visitor) }
 
@@ -44,6 +54,14 @@ pub fn State.start(
   buffer: Buffer,
   link: LinkName,
 ) -> Place {
+  claim if succeeds {
+    result.id == id
+      and @entries.get(id) is some(entry)
+      and entry.origin == origin
+      and entry.download.ledger.layout.buffer == buffer
+      and entry.download.ledger.layout.file_size == origin.version.size
+  }
+
   var download = Download(origin.version.size, buffer)
   seat = download.join(link)
   dispatch(edit download, edit tx, id)

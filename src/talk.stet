@@ -108,6 +108,11 @@ fn send_pieces(socket: net.ConnId, place: Place, file: Source) {
       and piece == protocol.piece_header(range).bytes + bytes
   }
 
+  // Nothing follows a piece that may have been cut short.
+  claim before Net.write {
+    every Net.write returned outcome { outcome is :sent }
+  }
+
   var reader = file.reader()
   while place.news().wait_until(forever, () => has_news(place)) {
     range = shared_state.change(Shared, (state, _) => state.take_range(place)) else return
