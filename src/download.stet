@@ -156,7 +156,6 @@ fn Download.waiting(self) -> List<Size> {
   var pieces = List<Size>()
   for piece in first..end {
     invariant every each: Size { pieces.has(each) == (each < piece and @needs_link(each)) }
-    invariant pieces == unserved(@ledger, @links, piece)
 
     if not is_carried[piece - first] and not @ledger.is_confirmed(piece) { pieces.push(piece) }
   }
@@ -286,11 +285,21 @@ fn Download.assign_waiting(edit self, now: MonotonicTime) {
 
   prove @ledger.is_complete() or @is_moving() or @needs_link(@ledger.gap)
   assignments = schedule.plan(@links, @waiting(), now)
+
+  // If nothing is moving, every link that's left is active and idle, so one is given a piece.
+  prove if not @is_moving() and not @is_deserted() {
+    @links.any(link => link.is_active()) and schedule.are_idle(@links)
+  }
+
+  // So it's moving already, or will be after the first assignment.
+  prove @ledger.is_complete() or @is_deserted() or @is_moving() or not assignments.is_empty()
   prove every i in 0..assignments.size {
     every j in 0..i { assignments[j].piece < assignments[i].piece }
   }
 
   for at, assignment in assignments {
+    // Giving a piece never stops a link.
+    invariant if at > 0 or (old self).is_moving() { @is_moving() }
     invariant is_given(old @links, @links, assignments[..at], now)
     invariant gives_no_copies(@ledger, old @links, @links)
     invariant every each in assignments[at..] { not is_on_its_way(@links, each.piece) }
@@ -366,7 +375,6 @@ pub fn Download.confirm(edit self, index: Size, offset: Int, now: MonotonicTime)
 
   spec sent = link.flights[..link.sent_flights]
   piece = link.land(now)
-  prove link.flights[..link.sent_flights] == sent[1..]
   prove bytes_in(@ledger.layout, sent)
     == size_of(@ledger.layout, piece) + bytes_in(@ledger.layout, sent[1..])
   @ledger.confirm(index, piece)

@@ -48,7 +48,7 @@ pub spec fn is_rising(pieces: [Size]) -> Bool {
   }
 }
 
-spec fn are_idle(links: [Link]) -> Bool {
+pub spec fn are_idle(links: [Link]) -> Bool {
   every link in links {
     if link.is_active() { link.flights.is_empty() }
   }
