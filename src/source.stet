@@ -29,6 +29,14 @@ pub fn open(folder: Path, path: Str) -> Source fails Refusal {
 }
 
 fn version_of(file: io.File) -> Version {
+  claim if succeeds {
+    any file_details.metadata_of returned found {
+      (result.device, result.inode, result.size) == (found.device, found.inode, found.size)
+        and result.modified == found.modified
+        and result.changed == found.changed
+    }
+  }
+
   found = file_details.metadata_of(file)
   Version {
     device: found.device,
@@ -51,6 +59,7 @@ fn Source.standing(self) -> Standing {
 // Reads a Source for as long as its contents stay as they were when it was opened.
 pub type Reader { source: read Source, version: Version, standing: Standing }
   claim @version == Version { ..@source.version, changed: @version.changed }
+  claim if @standing is :in_place { @version == @source.version }
 
 pub fn Source.reader(self) -> Reader {
   Reader { source: self, version: @version, standing: :in_place }
@@ -71,7 +80,19 @@ pub fn Reader.read(edit self, range: Range) -> List<u8> fails Refusal {
     }
   }
 
-  claim @version == old @version or Int(@standing) > Int(old @standing)
+  // A new change time is only accepted when the file is found to have lost its name.
+  claim (@version == old @version and @standing == old @standing)
+    or (Int(@standing) > Int(old @standing)
+      and any Source.standing returned found { found == @standing })
+
+  // It opens no other file.
+  claim never uses files except [
+    io.File.read_exact,
+    io.File.stat,
+    file_details.metadata_of,
+    io.Folder.open_to_read,
+    io.Folder.stat,
+  ]
 
   {
     bytes = @source.file.read_exact(range.start, range.size()) else fail Refusal.file_changed
