@@ -3,7 +3,7 @@
 ## Open questions
 - **Who may download?** SPEC.md names no accounts, so anyone who can reach the port may fetch any file in the served folder, and nothing is encrypted. Joining a download takes its random id.
 - **Should a download outlive its last link?** SPEC.md only promises that nothing is lost while another link survives, so a download is forgotten when its last link goes.
-- **Should a rename end a download too?** The server knows a version by the file's size and times, and a rename sets its change time just as an edit does. I kept the rule that open links finish the old version. So rule 5 misses an edit that keeps the size and puts the modification time back, if the file is also moved or removed before a link's next read. Ending the download on any rename would close that.
+- **Should a rename end a download too?** The server knows a version by the file's size and times, and a rename sets its change time just as an edit does. I kept the rule that open links finish the old version. So rule 5 misses an edit that keeps the size and puts the modification time back, if the file is also moved or removed before a link's next read, or a folder above it has been moved. Ending the download on any rename would close that.
 
 ## Rules that must always hold
 1. I'm never sent more ahead of a gap than my buffer holds.

@@ -46,17 +46,41 @@ To use every link fully, make BUFFER more than the links' combined speed times t
 
 ## What's proved
 
-These are proved of the record that the server keeps for a download (src/download.stet), for any order of joins, losses and confirmations:
+These hold for any order of joins, losses and confirmations. A proof is about the calls that return, and the code isn't proved free of panics.
 
-- Every range that's handed out ends within BUFFER bytes of the first unconfirmed byte.
-- A piece only counts as delivered when a link that carries it confirms it, and the download is complete exactly when every piece is. Losing a link changes neither what's delivered nor anyone's credit.
-- Every undelivered piece in the window is offered to the scheduler, unless a link that's neither lost nor stalled carries it. After scheduling, an unfinished download that has a link always has a piece out on one.
-- A piece is credited to the first link that confirms it, and a later copy only adds to its link's duplicates. The summary has those counts, and its useful bytes add up to the file's size.
+**The buffer**
+- Every range that's handed out ends within BUFFER bytes of the first unconfirmed byte. A download keeps the BUFFER that it started with.
+- The sending loop only writes the range that it last took, as a header and the bytes that it read for it. It writes no piece after a write has failed.
+
+**Losing a link**
+- A piece only counts as delivered when a link that carries it confirms it, and the download is complete exactly when every piece is.
+- While another link remains, losing one keeps the download, with all that's been delivered and credited.
+- Every undelivered piece in the window is offered to the scheduler, unless a link that's neither lost nor stalled carries it.
+- After every change to the server's state, each unfinished download has a piece out on a link that isn't lost. That link may be stalled, so this doesn't prove that the download finishes.
+
+**Credit**
+- A piece is credited to the first link that confirms it, and a later copy only adds to its link's duplicates. No other change to a download's record alters a credit.
+- The summary has those counts, and a finished download's useful bytes add up to the file's size.
+- A link's useful, duplicate and unconfirmed bytes add up to all that was handed to its connections, through any reconnects. None of them is negative.
+
+**Scheduling.** These take the server's predicted arrival times as given, and also its rules for how many pieces a link may hold and when it's due to be measured.
+- Each time that it schedules, the waiting pieces are taken in order. Each goes to the link that's predicted to deliver it soonest, or waits if that link is full. Stalled links are left out, and the last waiting piece may instead go to a link that's due to be measured.
+- No link is given a piece that's delivered, or that's carried by a link that's neither lost nor stalled.
+- A link is marked as stalled exactly when it carries the gap, no piece is waiting, and it's as late as NOTES.md says a rescue takes. That never happens to the last working link.
+
+**Files and ids**
+- A read only returns bytes if the file's identity, size and modification time, looked up afterward, are those that the link opened. Its change time has to match too, except once when the file is found moved and once when it's found removed.
+- A link only joins with a download's exact id, and with the same version of its file.
+- Each id is 16 fresh bytes from the system's random source.
+- Only src/source.stet reads files, and it opens each served file through Stet's `io.Folder`.
+
+## What's checked at run time
+
+- `io.Folder` checks at each open that the path stays inside the folder, and follows no symbolic link.
+- Versions are told apart by the file's size and times, and not by its contents. That misses an edit that leaves the times alone: one within a tick of the disk's clock after the last change, a write that was under way when the file was opened, or one through a memory mapping. It also misses one that keeps the size and puts the modification time back, if the file loses its name too (the last open question in NOTES.md).
 
 ## What's only tested
 
-- Measuring links, predicting arrivals, choosing a link and deciding when to rescue, and so that a download does finish, and how fast. These run against modeled links that stall, pause and close (src/schedule.tests).
-- The count of unconfirmed bytes.
-- All that's between that record and the network: reading and writing lines, sending the right bytes, noticing a lost link and scheduling after it, and joining by id. These run on a simulated network (src/main.tests) and on real sockets (test/run.py, up to 1 GiB over 32 links).
-
-At run time, each open checks that the path stays inside the folder, and each read and join checks that it's the same file, with the same size, modification time and change time. The code isn't proved free of panics.
+- Measuring links and predicting arrivals, and so that a download does finish, and how fast. These run against modeled links that stall, pause and close (src/schedule.tests), and against generated joins, losses and reconnects (src/state.tests). No real slow link has been tried.
+- Telling a rename from an edit, on a fake disk (src/source.tests) and a real one (test/run.py).
+- The rest of what's between the server's state and the network: reading and wording lines, matching each connection to its download, link and open file, noticing a lost or silent link, and waking a link that has something to send. These run on a simulated network (src/main.tests) and on real sockets (test/run.py, up to 1 GiB over 32 links).
