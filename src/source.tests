@@ -58,6 +58,17 @@ test "a file that loses its name is read to the end, but a later edit is noticed
   expect reader.read(whole) fails :file_changed
 }
 
+test "moving the file's folder doesn't excuse a later edit" {
+  source = open_map()
+  var reader = source.reader()
+  writer = open_to_edit()
+  io.rename("files", "archive")
+  io.make_folders("files")
+  expect reader.read(whole) == "old".bytes
+  edit_secretly(writer)
+  expect reader.read(whole) fails :file_changed
+}
+
 test "a rename doesn't excuse an edit that shows" {
   source = open_map()
   var reader = source.reader()
