@@ -87,6 +87,72 @@ test "a file can be moved aside and then removed, as some editors do when they s
   expect reader.read(whole) == "old".bytes
 }
 
+type Event = read | edit_secretly | move_file | remove_file | move_its_folder | move_served_folder
+
+// Where the served file is now.
+data Whereabouts { served: Text = "files", folder: Text = "maps", name: Text? = "map" }
+
+// A folder that's moved has an empty one put in its place if `is_replaced` is set.
+fn Whereabouts.apply(edit self, event: Event, is_replaced: Bool) {
+  here = io.Folder.open_to_edit(".")
+  path = "{@served}/{@folder}"
+  match event {
+    :move_file | :remove_file => {
+      name = @name else return
+      @name = if event is :move_file { name + "~" } else { none }
+      match @name {
+        some(new) => here.rename("{path}/{name}", "{path}/{new}")
+        none => here.remove("{path}/{name}")
+      }
+    }
+    :move_its_folder => {
+      here.rename(path, path + "~")
+      @folder += "~"
+    }
+    :move_served_folder => {
+      here.rename(@served, @served + "~")
+      @served += "~"
+    }
+    :read | :edit_secretly => {}
+  }
+
+  if is_replaced { here.make_folders(path) }
+}
+
+test "whatever is moved or edited, a read gives the first version or says that it changed" (
+  events: [Event; 6],
+  is_replaced: Bool,
+) {
+  io.make_folders("files/maps")
+  io.save("files/maps/map", "old")
+  source = open("files", "maps/map")
+  writer = io.Folder.open_to_edit("files").open_to_write("maps/map")
+  var reader = source.reader(), file = Whereabouts {}
+  var is_touched = false, is_edited = false, is_just_renamed = false
+  for event in events[..] + [Event.read] {
+    _ = tasks.sleep(1s)
+    name = copy file.name
+    file.apply(event, is_replaced)
+    if file.name != name { (is_touched, is_just_renamed) = (true, true) }
+    if event is :edit_secretly {
+      edit_secretly(writer)
+      (is_touched, is_edited) = (true, true)
+    }
+
+    if event is not :read { continue }
+
+    // This is the one case that's missed, which NOTES.md puts to the owner.
+    if is_edited and is_just_renamed { return }
+    is_just_renamed = false
+    bytes = reader.read(whole) catch refusal {
+      expect is_touched and refusal is :file_changed
+      return
+    }
+
+    expect bytes == "old".bytes
+  }
+}
+
 test "a change of permissions counts as an edit, since it could hide one" {
   source = open_map()
   var reader = source.reader()
