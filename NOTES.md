@@ -3,7 +3,7 @@
 ## Open questions
 - **Who may download?** SPEC.md names no accounts, so anyone who can reach the port may fetch any file in the served folder, and nothing is encrypted. Joining a download takes its random id.
 - **Should a download outlive its last link?** SPEC.md only promises that nothing is lost while another link survives, so a download is forgotten when its last link goes.
-- **Should a rename end a download too?** The server knows a version by the file's size and times, and a rename sets its change time just as an edit does. I kept the rule that open links finish the old version. So rule 5 misses an edit that keeps the size and puts the modification time back, if the file is also moved or removed before a link's next read, or a folder above it has been moved. Ending the download on any rename would close that.
+- **Should a rename end a download too?** The server knows a version by the file's size and times, and a rename sets its change time just as an edit does. I kept the rule that open links finish the old version. So rule 5 misses an edit that keeps the size and puts the modification time back, if the file is also moved or removed between two of a link's reads. Ending the download on any rename would close that.
 
 ## Rules that must always hold
 1. I'm never sent more ahead of a gap than my buffer holds.
@@ -21,5 +21,5 @@
 - A link that has a piece to confirm, and confirms nothing for 60 s, is closed.
 - A download has at most 32 link names. A finished one can't be joined, so a small file's later links may get `no such download`.
 - Symbolic links aren't followed. They, folders and files that the server may not read all get `no such file`. Names that start with a dot are served.
-- If the file is edited during a download, each link ends with `file changed` at its next piece. A change of its permissions, owner or hard links counts as an edit. If it's replaced by a rename, moved or removed, open links finish the old version, and no more can join.
+- If the file is edited during a download, each link ends with `file changed` at its next piece. A change of its permissions, owner or hard links counts as an edit. If it's replaced by a rename, moved or removed, open links finish the old version, and no more can join. So too if a folder above it is moved. But a second move of the file, or a move after its folder's, can't be told from an edit.
 - A shutdown ends downloads at once.

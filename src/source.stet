@@ -1,14 +1,20 @@
 // The file that a link reads its pieces from.
 import file_details
 import io
-import system { FileTime }
+import system { FileTime, Stat }
 import ./layout { Range }
 import ./protocol { Refusal }
 
 // An editor can put `modified` back, as `cp -p` does, but only the system sets `changed`.
 pub data Version { device: Int, inode: Int, size: Int, modified: FileTime, changed: FileTime }
 
-pub type Source { file: io.File, folder: Path, name: Text, pub readonly version: Version }
+pub type Source {
+  file: io.File,
+  folder: Path,
+  name: Text,
+  parent: Stat,  // the folder that the name was in
+  pub readonly version: Version,
+}
 
 // Fails if the served folder can't be read, so that the operator hears of it at the start.
 pub fn check_folder(folder: Path) { _ = io.Folder.open_to_read(folder) }
@@ -16,16 +22,28 @@ pub fn check_folder(folder: Path) { _ = io.Folder.open_to_read(folder) }
 // An io.Folder follows no symbolic link, and no path can lead out of it.
 pub fn open(folder: Path, path: Str) -> Source fails Refusal {
   claim before io.Folder.open_to_read(opened) { opened == folder }
-  claim never uses files except [io.Folder.open_to_read, io.Folder.open, file_details.metadata_of]
+  claim never uses files except [
+    io.Folder.open_to_read,
+    io.Folder.stat,
+    io.Folder.open,
+    file_details.metadata_of,
+  ]
 
   name = system.decode_file_name(path.bytes)
   {
-    file = io.Folder.open_to_read(folder).open(name)
+    served = io.Folder.open_to_read(folder)
+    parent = parent_of(served, name) else fail Refusal.no_such_file
+    file = served.open(name)
     version = version_of(file)
-    Source { file, folder, name, version }
-  } catch e {
+    Source { file, folder, name, parent, version }
+  } catch io.Error(e) {
     fail refusal_for(e)
   }
+}
+
+fn parent_of(served: io.Folder, name: Str) -> Stat? {
+  (parent, last) = name.cut_last('/')
+  served.stat(if last is none { "" } else { parent })
 }
 
 fn version_of(file: io.File) -> Version {
@@ -52,8 +70,15 @@ type Standing = in_place | moved | removed
 
 fn Source.standing(self) -> Standing {
   if file_details.metadata_of(@file).links == 0 { return :removed }
-  named = io.Folder.open_to_read(@folder).stat(@name) else return :moved
-  if named.is_same_file(@file.stat()) { :in_place } else { :moved }
+  if @has_left_its_folder() { :moved } else { :in_place }
+}
+
+// Moving a folder leaves its files' change times alone, so it mustn't pass for a move of the file.
+// That's only known if the folder is still where it was.
+fn Source.has_left_its_folder(self) -> Bool {
+  served = io.Folder.open_to_read(@folder)
+  if served.stat(@name) is some(named) and named.is_same_file(@file.stat()) { return false }
+  parent_of(served, @name) is some(parent) and parent.is_same_file(@parent)
 }
 
 // Reads a Source for as long as its contents stay as they were when it was opened.
@@ -100,7 +125,9 @@ pub fn Reader.read(edit self, range: Range) -> List<u8> fails Refusal {
     if version != @version { @accept_rename(version, @source.standing()) }
     bytes
   } catch io.Error(e) {
-    fail refusal_for(e)
+    // The file is open, so a name is only looked up once its version has changed.
+    refusal = refusal_for(e)
+    fail if refusal is :no_such_file { Refusal.file_changed } else { refusal }
   }
 }
 
