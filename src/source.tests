@@ -87,6 +87,20 @@ test "a file can be moved aside and then removed, as some editors do when they s
   expect reader.read(whole) == "old".bytes
 }
 
+test "a file that's moved aside can be removed in the middle of a read" {
+  source = open_map()
+  var reader = source.reader()
+  rename(:move_aside)
+  moved = file_details.metadata_of(source.file)
+  _ = tasks.sleep(1s)
+  io.remove("files/backup")
+
+  // The read's first look at the file comes before the removal, and any other comes after it.
+  FileInfo.stat_of.answer_next(:ok(moved))
+  expect reader.read(whole) == "old".bytes
+  expect reader.read(whole) == "old".bytes
+}
+
 type Event = read | edit_secretly | move_file | remove_file | move_its_folder | move_served_folder
 
 // Where the served file is now.
