@@ -110,6 +110,9 @@ pub fn Reader.read(edit self, range: Range) -> List<u8> fails Refusal {
     or (Int(@standing) > Int(old @standing)
       and any Source.standing returned found { found == @standing })
 
+  // The file may change between two looks, so all that's judged of it comes from one.
+  claim file_details.metadata_of.calls.size <= 1
+
   // It opens no other file.
   claim never uses files except [
     io.File.read_exact,
