@@ -2,6 +2,7 @@
 import file_details
 import io
 import system { FileTime, Stat }
+import unix { Metadata }
 import ./layout { Range }
 import ./protocol { Refusal }
 
@@ -34,7 +35,7 @@ pub fn open(folder: Path, path: Str) -> Source fails Refusal {
     served = io.Folder.open_to_read(folder)
     parent = parent_of(served, name) else fail Refusal.no_such_file
     file = served.open(name)
-    version = version_of(file)
+    version = version_of(file_details.metadata_of(file))
     Source { file, folder, name, parent, version }
   } catch io.Error(e) {
     fail refusal_for(e)
@@ -46,16 +47,10 @@ fn parent_of(served: io.Folder, name: Str) -> Stat? {
   served.stat(if last is none { "" } else { parent })
 }
 
-fn version_of(file: io.File) -> Version {
-  claim if succeeds {
-    any file_details.metadata_of returned found {
-      (result.device, result.inode, result.size) == (found.device, found.inode, found.size)
-        and result.modified == found.modified
-        and result.changed == found.changed
-    }
-  }
+fn version_of(found: Metadata) -> Version {
+  claim (result.device, result.inode, result.size) == (found.device, found.inode, found.size)
+  claim result.modified == found.modified and result.changed == found.changed
 
-  found = file_details.metadata_of(file)
   Version {
     device: found.device,
     inode: found.inode,
@@ -68,8 +63,8 @@ fn version_of(file: io.File) -> Version {
 // What has become of the name that a file was opened by, in the order that it can happen.
 type Standing = in_place | moved | removed
 
-fn Source.standing(self) -> Standing {
-  if file_details.metadata_of(@file).links == 0 { return :removed }
+fn Source.standing(self, found: Metadata) -> Standing {
+  if found.links == 0 { return :removed }
   if @has_left_its_folder() { :moved } else { :in_place }
 }
 
@@ -101,7 +96,7 @@ pub fn Reader.read(edit self, range: Range) -> List<u8> fails Refusal {
 
   claim if succeeds {
     after io.File.read_exact returned _ {
-      any version_of returned found { found == @version }
+      any file_details.metadata_of returned found { version_of(found) == @version }
     }
   }
 
@@ -124,8 +119,9 @@ pub fn Reader.read(edit self, range: Range) -> List<u8> fails Refusal {
 
   {
     bytes = @source.file.read_exact(range.start, range.size()) else fail Refusal.file_changed
-    version = version_of(@source.file)
-    if version != @version { @accept_rename(version, @source.standing()) }
+    found = file_details.metadata_of(@source.file)
+    version = version_of(found)
+    if version != @version { @accept_rename(version, @source.standing(found)) }
     bytes
   } catch io.Error(e) {
     // The file is open, so a name is only looked up once its version has changed.
