@@ -1,0 +1,83 @@
+// These tests play a client on a simulated socket, so that they decide when it's read.
+import fake_net { FakeNet, Network, new_fake_network }
+import io
+import system { FakeDisk }
+import server/fakes { FakeSignal }
+
+with Fs, Disk, FileInfo, FileControl = FakeDisk.new()
+with Network = new_fake_network(fake_net.no_faults), Net = FakeNet {}
+with Signal = FakeSignal { at_ms: 24h.ms() }, Shared = state.new()
+
+const piece_size = 16 << 10
+const file_size = 40 * piece_size
+
+fn with_server(client: fn()) {
+  io.make_folders("files")
+  io.save("files/map", "x".repeat(file_size))
+  tasks.cancel_when(
+    () => {
+      _ = tasks.sleep(1s)  // The server starts to listen.
+      client()
+    },
+    () => {
+      _ = listener.serve(
+        "127.0.0.1",
+        8090,
+        options,
+        _ => {},
+        connection => handle_connection(edit connection, "files"),
+        send_goodbye,
+      )
+    },
+  )
+}
+
+// One of the client's links. Like a real system, it only takes more from the network once the
+// client has used all that it holds, and then it takes up to 64 KiB.
+type Wire { socket: net.Conn, unread: List<u8> = [] }
+
+fn Wire.new(request: Str) -> Wire {
+  wire = Wire { socket: net.connect("127.0.0.1", 8090) }
+  wire.send("{request}\n")
+  wire
+}
+
+fn Wire.send(self, text: Str) { expect Net.write(@socket, text) is :sent }
+
+fn Wire.fill(edit self) { expect Net.read(@socket, edit @unread, 64 << 10) is :ok(_) }
+
+// Returns the next line, and skips a piece's contents.
+fn Wire.next_line(edit self) -> Text {
+  while not @unread.has('\n') { @fill() }
+  line = @unread.cut('\n').0.utf8_lossy()
+  size = line.size + 1 + if line.starts_with("piece ") { piece_size } else { 0 }
+  while @unread.size < size { @fill() }
+  @unread.remove_range(0, size)
+  line
+}
+
+fn second_word(line: Str) -> Text { line.words().get(1) else panic("one word") }
+
+// Confirms each piece after `pace`, up to `count` of them. Returns the line that ends the link, if
+// that comes first.
+fn Wire.confirm(edit self, pace: Duration, count: Int = 99) -> Text? {
+  var left = count
+  while left > 0 {
+    line = @next_line()
+    if line == "done" or line.starts_with("error ") { return line }
+    if not line.starts_with("piece ") { continue }
+    _ = tasks.sleep(pace)
+    @send("got {second_word(line)}\n")
+    left -= 1
+  }
+
+  none
+}
+
+test "a link that slows down with much on its way stays open while it confirms" {
+  with_server(() => {
+    var dsl = Wire("get dsl 1000000 map")
+    expect dsl.confirm(1ms, count: 15) is none
+    expect dsl.confirm(30s) == "done"
+  })
+}
