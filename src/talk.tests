@@ -81,3 +81,27 @@ test "a link that slows down with much on its way stays open while it confirms" 
     expect dsl.confirm(30s) == "done"
   })
 }
+
+type Seconds = Int where 0 <= it <= 59
+type Pieces = Int where 0 <= it <= 20
+
+// For so many pieces, the client takes this long over each, or next to no time.
+data Spell { pieces: Pieces, pace: Seconds? }
+
+fn Spell.pace_of_piece(self) -> Duration { @pace.map(seconds => 1s * seconds) else 1ms }
+
+test "a link that confirms a piece each minute gets to the end, however its speed changes" (
+  spells: [Spell; 3],
+) {
+  with_server(() => {
+    var dsl = Wire("get dsl 1000000 map")
+    for spell in spells {
+      if dsl.confirm(spell.pace_of_piece(), spell.pieces) is some(last) {
+        expect last == "done"
+        return
+      }
+    }
+
+    expect dsl.confirm(1ms) == "done"
+  })
+}
