@@ -9,7 +9,11 @@ import ./protocol { Buffer, LinkName, Refusal }
 import ./source { Source }
 import ./state { Origin, Place, Shared }
 
+// How long a write may wait once the link's part in its download is over.
+const last_write_timeout = 4m
+
 pub const options: listener.Options = listener.Options {
+  write_timeout: last_write_timeout,
   shutdown_timeout: 4s,
   limits: tasks.Limits { cpu: :per_slice(10s), memory: 16 << 20 },
   memory_per_connection: 128 << 10,
@@ -73,7 +77,7 @@ fn carry(edit connection: listener.Connection, place: Place, file: Source) {
   socket = connection.socket
   _ = tasks.all(
     () => read_confirmations(edit connection, place),
-    () => send_pieces(socket, place, file),
+    () => tasks.cancel_when(() => send_pieces(socket, place, file), () => limit_last_write(place)),
   )
   if tasks.is_canceled() { fail listener.EndReason.aborted }
   connection.send(protocol.summary(shared_state.read(Shared, state => state.summary(place))))
@@ -94,6 +98,13 @@ fn read_confirmations(edit connection: listener.Connection, place: Place) {
       :condition_met => {}
     }
   }
+}
+
+// A client's system only takes data in large steps, so a write to a slow link can wait for minutes.
+// Its confirmations say whether it's alive, and a write only needs a limit once those aren't read.
+fn limit_last_write(place: Place) {
+  _ = place.news().wait_until(forever, () => not is_running(place))
+  _ = tasks.sleep(last_write_timeout)
 }
 
 fn has_news(place: Place) -> Bool { shared_state.read(Shared, state => state.has_news(place)) }
@@ -120,7 +131,7 @@ fn send_pieces(socket: net.ConnId, place: Place, file: Source) {
     // A piece goes in one write. If that's cut short, the socket takes nothing more, so an error
     // line can't pass for the rest of the piece.
     piece = concat([protocol.piece_header(range), reader.read(range)])
-    outcome = tasks.idle_write_timeout(options.write_timeout, () => Net.write(socket, piece))
+    outcome = tasks.idle_write_timeout(forever, () => Net.write(socket, piece))
     if outcome is not :sent { fail listener.EndReason.aborted }
   }
 }

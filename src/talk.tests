@@ -105,3 +105,21 @@ test "a link that confirms a piece each minute gets to the end, however its spee
     expect dsl.confirm(1ms) == "done"
   })
 }
+
+test "a link that stops reading is closed, though a write is waiting for it" {
+  with_server(() => {
+    var dsl = Wire("get dsl 1000000 map")
+    id = second_word(dsl.next_line())
+    expect dsl.confirm(1ms, count: 15) is none
+    if each(false, true) {
+      var lte = Wire("join lte {id}")
+      expect lte.confirm(1ms) == "done"
+      _ = tasks.sleep(3m)
+    }
+
+    _ = tasks.sleep(59s)
+    expect Disk.open_count() == 1
+    _ = tasks.sleep(2s)
+    expect Disk.open_count() == 0
+  })
+}
