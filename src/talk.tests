@@ -123,3 +123,22 @@ test "a link that stops reading is closed, though a write is waiting for it" {
     expect Disk.open_count() == 0
   })
 }
+
+test "a slow link gets the summary too, after the pieces that it was still being sent" {
+  with_server(() => {
+    var dsl = Wire("get dsl 1000000 map")
+    var lte = Wire("join lte {second_word(dsl.next_line())}")
+    expect lte.confirm(1ms) == "done"
+    expect dsl.confirm(each(3s, 59s)) == "done"
+  })
+}
+
+test "a slow link is told why it's closed, after the pieces that it was still being sent" {
+  with_server(() => {
+    var dsl = Wire("get dsl 1000000 map")
+    expect dsl.confirm(1ms, count: 3) is none
+    _ = tasks.sleep(1s)
+    io.Folder.open_to_edit("files").open_to_write("map").write_at(0, "y")
+    expect dsl.confirm(each(3s, 30s)) == "error file changed"
+  })
+}
