@@ -19,6 +19,7 @@
 - The one exception to rule 4: a link that's new, or has been given nothing for 10 s, gets the least urgent piece, so that it can be measured. A busy link empties once every 10 s, to have its round trip measured again.
 - A link holds up the rest when it carries the gap and nothing else can be sent. It's rescued if its piece should take over twice as long as on another link plus 200 ms, or is 5 s late while another link is idle. All its pieces are then offered to the others, and it's given no more until it confirms one.
 - A link that has a piece to confirm, and confirms nothing for 60 s, is closed.
+- The summary, or an error, follows the pieces that are already on their way down a link. The server waits at least 4 minutes for those while the link confirms one each minute, and a link that needs longer may be reset.
 - A download has at most 32 link names. A finished one can't be joined, so a small file's later links may get `no such download`.
 - Symbolic links aren't followed. They, folders and files that the server may not read all get `no such file`. Names that start with a dot are served.
 - If the file is edited during a download, each link ends with `file changed` at its next piece. A change of its permissions, owner or hard links counts as an edit. If it's replaced by a rename, moved or removed, open links finish the old version, and no more can join. So too if a folder above it is moved. But a second move of the file, or a move after its folder's, can't be told from an edit.

@@ -2,7 +2,7 @@
 import ./gauge { Gauge }
 import ./protocol { LinkName }
 
-const max_silence = 60s
+pub const max_silence = 60s
 
 // A probe is a piece that has a link to itself, which is the only kind that shows its round trip.
 const probe_interval = 10s

@@ -5,6 +5,7 @@ import shared_state
 import tasks
 import server/config
 import server/listener
+import ./link { max_silence }
 import ./protocol { Buffer, LinkName, Refusal }
 import ./source { Source }
 import ./state { Origin, Place, Shared }
@@ -14,6 +15,8 @@ const last_write_timeout = 4m
 
 pub const options: listener.Options = listener.Options {
   write_timeout: last_write_timeout,
+  // The last line may be behind pieces, whose confirmations would reset a socket that's closed.
+  close_wait: max_silence,
   shutdown_timeout: 4s,
   limits: tasks.Limits { cpu: :per_slice(10s), memory: 16 << 20 },
   memory_per_connection: 128 << 10,
