@@ -190,6 +190,16 @@ test "a stalled link's pieces are sent again, and its late copy is a duplicate" 
   })
 }
 
+test "a link that stalls partway through a confirmation still gets the summary" with scenarios {
+  with_server(() => {
+    id = id_in(send("a", "get dsl 100 alphabet\n"))
+    _ = send("a", "got ")
+    _ = send("b", "join lte {id}\n")
+    summary = send("b", "got 0\n")
+    expect summary.ends_with("done\n") and receive("a") == summary
+  })
+}
+
 test "a link that once stalled for long still rescues a piece that's very late" with scenarios {
   with_server(() => {
     // Each link takes about 12 s over the first piece.
