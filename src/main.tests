@@ -200,6 +200,38 @@ test "a link that stalls partway through a confirmation still gets the summary" 
   })
 }
 
+type Ending = finished_by_another | replaced | silent | shut_down
+
+test "part of a line changes neither how a link ends, nor when" with scenarios {
+  with_server(() => {
+    id = id_in(send("a", "get dsl 100 alphabet\n"))
+    started = checkpoint().at
+    for byte in "got 0\r"[..each(0..=6)].bytes { _ = write_bytes("a", [byte], 9s) }
+    match each(Ending.all) {
+      :finished_by_another => {
+        _ = send("b", "join lte {id}\n")
+        _ = receive("b")  // By now lte has been sent the piece too.
+        summary = send("b", "got 0\n")
+        expect summary.ends_with("done\n") and receive("a") == summary
+      }
+      :replaced => {
+        _ = send("b", "join dsl {id}\n")
+        expect receive("a") == "error replaced\n"
+      }
+      :silent => {
+        wait(Duration.from_ms(started + 58_000 - checkpoint().at))
+        expect receive("a") == ""
+        wait(1s)
+        expect receive("a") == "error timed out\n"
+      }
+      :shut_down => {
+        send_sigterm()
+        expect receive("a") == "error shutting down\n"
+      }
+    }
+  })
+}
+
 test "a link that once stalled for long still rescues a piece that's very late" with scenarios {
   with_server(() => {
     // Each link takes about 12 s over the first piece.
