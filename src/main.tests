@@ -113,6 +113,13 @@ test "a wrong confirmation ends the link" with scenarios {
   })
 }
 
+test "a confirmation that's too long ends the link, even before its end arrives" with scenarios {
+  with_server(() => {
+    _ = send("a", "get dsl 10 alphabet\n")
+    expect send("a", "got " + "0".repeat(9000) + each("", "\n")) == "error bad request\n"
+  })
+}
+
 test "no piece is sent from a file that has changed" with scenarios {
   with_server(() => {
     _ = send("a", "get dsl 10 alphabet\n")

@@ -91,9 +91,9 @@ fn is_running(place: Place) -> Bool { shared_state.read(Shared, state => state.i
 fn read_confirmations(edit connection: listener.Connection, place: Place) {
   while shared_state.read(Shared, state => state.patience(place)) is some(patience) {
     connection.mark_idle()  // A shutdown doesn't wait for a download, which may take hours.
-    match connection.wait_for_input_or(place.news(), patience, () => not is_running(place)) {
+    match connection.wait_for_more_input_or(place.news(), patience, () => not is_running(place)) {
       :input => {
-        line = connection.read_line(protocol.max_line_size)
+        line = take_line(edit connection) else continue
         offset = protocol.parse_confirmation(line) else fail Refusal.bad_confirmation
         shared_state.change(Shared, (state, tx) => state.confirm(edit tx, place, offset))
       }
@@ -101,6 +101,13 @@ fn read_confirmations(edit connection: listener.Connection, place: Place) {
       :condition_met => {}
     }
   }
+}
+
+// Doesn't wait for the rest of a line, since a link may stall partway through one.
+fn take_line(edit connection: listener.Connection) -> List<u8>? {
+  if connection.buffered().has('\n') { return connection.read_line(protocol.max_line_size) }
+  if connection.buffered_size() > protocol.max_line_size { fail listener.EndReason.too_long }
+  none
 }
 
 // A client's system only takes data in large steps, so a write to a slow link can wait for minutes.
