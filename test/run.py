@@ -3,7 +3,9 @@
 import asyncio
 import os
 import random
+import selectors
 import shutil
+import socket
 import subprocess
 import time
 
@@ -108,6 +110,37 @@ async def many_downloads_at_once():
     await asyncio.gather(*(fetch("small", 1 << 16, dsl={}) for _ in range(200)))
 
 
+def confirm_by_count(link, progress, scratch):
+    """Confirms the large file's pieces without looking at them, to outrun the server."""
+    progress["unread"] += link.recv_into(scratch, len(scratch), socket.MSG_TRUNC)
+    lines = ""
+    while progress["unread"] >= (size := len(f"piece {progress['offset']} 16384\n") + 16384):
+        lines += f"got {progress['offset']}\n"
+        progress["unread"] -= size
+        progress["offset"] += 16384
+    link.sendall(lines.encode())
+
+
+async def new_callers_are_answered_while_others_download_flat_out():
+    greeting = f"download {'0' * 32} {os.path.getsize('files/large')}\n"
+    links, answered, scratch = [], set(), bytearray(MB)
+    deadline = time.monotonic() + 8
+    with selectors.DefaultSelector() as selector:
+        while len(answered) < 100:
+            assert time.monotonic() < deadline, f"only {len(answered)} of 100 were answered"
+            if len(links) < 100:
+                links.append(socket.create_connection(("127.0.0.1", PORT)))
+                links[-1].sendall(f"get dsl {16 * MB} large\n".encode())
+                selector.register(links[-1], selectors.EVENT_READ, {"unread": -len(greeting), "offset": 0})
+            for key, _ in selector.select(0.01):
+                if key.fileobj not in answered:
+                    assert key.fileobj.recv(9, socket.MSG_PEEK) == b"download "
+                    answered.add(key.fileobj)
+                confirm_by_count(key.fileobj, key.data, scratch)
+    for link in links:
+        link.close()
+
+
 async def symbolic_links_are_refused():
     for path in ["to_secret", "to_parent/secret"]:
         reader, writer = await asyncio.open_connection("127.0.0.1", PORT)
@@ -195,6 +228,7 @@ def main():
             one_drops_and_one_stalls,
             large_file_with_the_most_links,
             many_downloads_at_once,
+            new_callers_are_answered_while_others_download_flat_out,
             symbolic_links_are_refused,
             a_replaced_file_is_finished,
             a_hidden_edit_is_noticed,
