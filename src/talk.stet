@@ -17,6 +17,8 @@ pub const options: listener.Options = listener.Options {
   write_timeout: last_write_timeout,
   // The last line may be behind pieces, whose confirmations would reset a socket that's closed.
   close_wait: max_silence,
+  // Fast downloads can keep the core busy for hours, so a caller can't wait for it to be free.
+  queues_new_callers: false,
   shutdown_timeout: 4s,
   limits: tasks.Limits { cpu: :per_slice(10s), memory: 16 << 20 },
   memory_per_connection: 128 << 10,

@@ -100,7 +100,7 @@ async def one_drops_and_one_stalls():
 
 
 async def large_file_with_the_most_links():
-    # New callers wait while the server is flat out, so nothing is confirmed until all have joined.
+    # Nothing is confirmed until all have joined, so that the first links can't finish without the rest.
     barrier = asyncio.Barrier(32)
     summary = await fetch("large", (1 << 63) - 1, **{f"link{n}": {"barrier": barrier} for n in range(32)})
     assert len(summary) == 32, summary
