@@ -49,11 +49,13 @@ pub type Download { pub readonly ledger: Ledger, pub readonly links: List<Link> 
     }
   }
 
-spec fn Download.credit_of(self, index: Size) -> Credit {
+pub spec fn Download.credit_of(self, index: Size) -> Credit {
   @ledger.credits.get(index) else Credit {}
 }
 
-spec fn Download.bytes_sent_on(self, index: Size) -> Int { @links.get(index)?.sent_bytes else 0 }
+pub spec fn Download.bytes_sent_on(self, index: Size) -> Int {
+  @links.get(index)?.sent_bytes else 0
+}
 
 spec fn bytes_in(layout: Layout, flights: [Flight]) -> Int {
   flights.sum(flight => size_of(layout, flight.piece))

@@ -41,6 +41,22 @@ pub type State { entries: Table<Text, Entry> = Table() }
       }
     }
   }
+  // Only the loss of a link ends a download.
+  claim every method except [leave, visit_tables] {
+    every id: Text {
+      if (old @entries).has(id) { @entries.has(id) }
+    }
+  }
+  // Only a confirmation changes what a link is credited with.
+  claim every method except [start, confirm, visit_tables] {
+    every id: Text {
+      if @entries.get(id) is some(entry) and (old @entries).get(id) is some(was) {
+        every link: Size {
+          entry.download.credit_of(link) == was.download.credit_of(link)
+        }
+      }
+    }
+  }
 
 fn State.visit_tables(edit self, edit visitor: Visitor) { @entries.visit(edit visitor) }
 
@@ -143,11 +159,33 @@ pub fn State.take_range(edit self, place: Place) -> Range? {
           + entry.download.ledger.layout.buffer
   }
 
+  // It counts as sent on this connection's link, and on no other.
+  claim if result is some(range) {
+    (was, download) = ((old @entries).at(place.id).download, @entries.at(place.id).download)
+    every link: Size {
+      download.bytes_sent_on(link) - was.bytes_sent_on(link)
+        == if link == place.seat.link { range.size() } else { 0 }
+    }
+  }
+
   if not @is_running(place) { return none }
   @entries.at_to_edit(place.id).download.take_range(place.seat.link)
 }
 
 pub fn State.confirm(edit self, edit tx: Tx, place: Place, offset: Int) {
+  // A connection that's lost or replaced earns nothing, and nor does one after the end.
+  claim (old self).is_running(place) or identical(self, old self)
+
+  // No other link's credit changes, in this download or another.
+  claim every id: Text {
+    if @entries.get(id) is some(entry) and (old @entries).get(id) is some(was) {
+      every link: Size {
+        (id == place.id and link == place.seat.link)
+          or entry.download.credit_of(link) == was.download.credit_of(link)
+      }
+    }
+  }
+
   if not @is_running(place) { return }
   edit download = @entries.at_to_edit(place.id).download
   download.confirm(place.seat.link, offset, Clock.monotonic())
@@ -161,6 +199,15 @@ pub fn State.patience(self, place: Place) -> Duration? {
 }
 
 pub fn State.check_progress(edit self, edit tx: Tx, place: Place) {
+  // A link only times out when it's had a piece for a minute, and confirmed nothing in that time.
+  claim if fails {
+    link = (old @entries).at(place.id).download.links[place.seat.link]
+    link.flights.first() is some(oldest)
+      and any Clock.monotonic returned now {
+        oldest.given_at + 60s <= now and link.confirmed_at + 60s <= now
+      }
+  }
+
   if not @is_running(place) { return }
   link = @entries.at(place.id).download.links[place.seat.link]
   if link.silence_left(Clock.monotonic()) <= 0s { fail Refusal.timed_out }
@@ -170,6 +217,14 @@ pub fn State.check_progress(edit self, edit tx: Tx, place: Place) {
 // Call this once the connection is no longer running.
 pub fn State.summary(self, place: Place) -> List<Contribution> {
   require not @is_running(place)
+
+  // It's the summary of this connection's download, which is complete.
+  claim succeeds == @holds(place)
+  claim if succeeds {
+    download = @entries.at(place.id).download
+    result == download.summary()
+      and result.sum(each => each.useful) == download.ledger.layout.file_size
+  }
 
   if not @holds(place) { fail Refusal.replaced }
   @entries.at(place.id).download.summary()

@@ -70,6 +70,15 @@ fn start(folder: Path, path: Str, buffer: Buffer, link: LinkName) -> (Source, Pl
 
 // Each link opens the file for itself, so that none depends on another staying connected.
 fn join(folder: Path, id: Str, link: LinkName) -> (Source, Place) {
+  // It joins with the id that the client gave, and the version of the file that it will read.
+  claim before state.State.join(id: joined, version: version) {
+    joined == id and any source.open returned file { version == file.version }
+  }
+
+  claim if succeeds {
+    every source.open returned file { result.0.version == file.version }
+  }
+
   file = source.open(folder, shared_state.read(Shared, state => state.origin(id)).path)
   place = shared_state.change(Shared, (state, tx) => state.join(edit tx, id, file.version, link))
   (file, place)
@@ -131,6 +140,9 @@ fn send_pieces(socket: net.ConnId, place: Place, file: Source) {
       and piece == protocol.piece_header(range).bytes + bytes
   }
 
+  // It makes no copies of its own: there are no more writes than ranges taken.
+  claim before Net.write { Net.write.calls.size < state.State.take_range.calls.size }
+
   // Nothing follows a piece that may have been cut short.
   claim before Net.write {
     every Net.write returned outcome { outcome is :sent }
@@ -138,6 +150,8 @@ fn send_pieces(socket: net.ConnId, place: Place, file: Source) {
 
   var reader = file.reader()
   while place.news().wait_until(forever, () => has_news(place)) {
+    invariant Net.write.calls.size <= state.State.take_range.calls.size
+
     range = shared_state.change(Shared, (state, _) => state.take_range(place)) else return
 
     // A piece goes in one write. If that's cut short, the socket takes nothing more, so an error
