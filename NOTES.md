@@ -3,7 +3,8 @@
 ## Open questions
 - **Who may download?** SPEC.md names no accounts, so anyone who can reach the port may fetch any file in the served folder, and nothing is encrypted. Joining a download takes its random id.
 - **Should a download outlive its last link?** SPEC.md only promises that nothing is lost while another link survives, so a download is forgotten when its last link goes.
-- **Should a rename end a download too?** The server knows a version by the file's size and times, and a rename sets its change time just as an edit does. I kept the rule that open links finish the old version. So rule 5 misses an edit that keeps the size and puts the modification time back, if the file is also moved or removed between two of a link's reads. Ending the download on any rename would close that.
+- **Should a rename end a download too?** The server knows a version by the file's size and times, and a rename sets its change time just as an edit does. I kept the rule that open links finish the old version. So rule 5 misses an edit that keeps the size and puts the modification time back, if the file is also moved or removed between two of a link's reads. Ending the download on any rename would close that, but then publishing a new version would end every download of the old one.
+- **Should a file that's open for writing be refused?** Today it's served. So rule 5 misses an edit through a memory mapping, or a write that's already under way, since those may leave the file's times alone. Refusing such a file would close most of that where the system can tell, but would also refuse one that a program merely keeps open.
 
 ## Rules that must always hold
 1. I'm never sent more ahead of a gap than my buffer holds.
@@ -20,7 +21,8 @@
 - A link holds up the rest when it carries the gap and nothing else can be sent. It's rescued if its piece should take over twice as long as on another link plus 200 ms, or is 5 s late while another link is idle. All its pieces are then offered to the others, and it's given no more until it confirms one.
 - A link that has a piece to confirm, and confirms nothing for 60 s, is closed.
 - The summary, or an error, follows the pieces that are already on their way down a link. The server waits at least 4 minutes for those while the link confirms one each minute, and a link that needs longer may be reset.
+- A piece counts as sent, and so as unconfirmed, once its connection starts on it, even if it's then cut short or can't be read.
 - A download has at most 32 link names. A finished one can't be joined, so a small file's later links may get `no such download`.
-- Symbolic links aren't followed. They, folders and files that the server may not read all get `no such file`. Names that start with a dot are served.
-- If the file is edited during a download, each link ends with `file changed` at its next piece. A change of its permissions, owner or hard links counts as an edit. If it's replaced by a rename, moved or removed, open links finish the old version, and no more can join. So too if a folder above it is moved. But a second move of the file, or a move after its folder's, can't be told from an edit.
+- Symbolic links aren't followed. They, folders and files that the server may not read all get `no such file`. Names that start with a dot are served. A name that isn't UTF-8 gets `bad request`.
+- If the file is edited during a download, each link ends with `file changed` at its next piece. A change of its permissions, owner or hard links counts as an edit. If it's replaced by a rename, moved or removed, open links finish the old version, and no more can join. So too if a folder above it is moved. But these can't be told from an edit: a second move of the file, a move after its folder's, and, rarely, a removal that's under way just as a read first notices a move.
 - A shutdown ends downloads at once.

@@ -50,17 +50,19 @@ These hold for any order of joins, losses and confirmations. A proof is about th
 
 **The buffer**
 - Every range that's handed out ends within BUFFER bytes of the first unconfirmed byte. A download keeps the BUFFER that it started with.
-- The sending loop only writes the range that it last took, as a header and the bytes that it read for it. It writes no piece after a write has failed.
+- The sending loop only writes the range that it last took, as a header and the bytes that it read for it. It writes no more pieces than it takes, and none after a write has failed.
 
 **Losing a link**
 - A piece only counts as delivered when a link that carries it confirms it, and the download is complete exactly when every piece is.
-- While another link remains, losing one keeps the download, with all that's been delivered and credited.
+- While another link remains, losing one keeps the download, with all that's been delivered and credited. Nothing but the loss of a link removes a download.
+- The check on a link's progress only fails it once it has held a piece for 60 s, and confirmed nothing in that time. That no other limit closes a slow link is only tested.
 - Every undelivered piece in the window is offered to the scheduler, unless a link that's neither lost nor stalled carries it.
 - After every change to the server's state, each unfinished download has a piece out on a link that isn't lost. That link may be stalled, so this doesn't prove that the download finishes.
 
 **Credit**
 - A piece is credited to the first link that confirms it, and a later copy only adds to its link's duplicates. No other change to a download's record alters a credit.
-- The summary has those counts, and a finished download's useful bytes add up to the file's size.
+- A connection's pieces count as sent on its own link, and its confirmations change no other link's credit. One that's lost or replaced earns nothing more.
+- The summary that a connection is handed has those counts for every link, and its useful bytes add up to the file's size.
 - A link's useful, duplicate and unconfirmed bytes add up to all that was handed to its connections, through any reconnects. None of them is negative.
 
 **Scheduling.** These take the server's predicted arrival times as given, and also its rules for how many pieces a link may hold and when it's due to be measured.
@@ -70,17 +72,17 @@ These hold for any order of joins, losses and confirmations. A proof is about th
 
 **Files and ids**
 - A read only returns bytes if the file's identity, size and modification time, looked up afterward, are those that the link opened. Its change time has to match too, except once when the file is found moved and once when it's found removed.
-- A link only joins with a download's exact id, and with the same version of its file.
+- A link only joins with a download's exact id, and having opened the same version of its file.
 - Each id is 16 fresh bytes from the system's random source.
 - Only src/source.stet reads files, and it opens each served file through Stet's `io.Folder`.
 
 ## What's checked at run time
 
 - `io.Folder` checks at each open that the path stays inside the folder, and follows no symbolic link.
-- Versions are told apart by the file's size and times, and not by its contents. That misses an edit that leaves the times alone: one within a tick of the disk's clock after the last change, a write that was under way when the file was opened, or one through a memory mapping. It also misses one that keeps the size and puts the modification time back, if the file loses its name too (the last open question in NOTES.md).
+- Versions are told apart by the file's size and times, and not by its contents. That misses an edit that leaves the times alone: one within a tick of the disk's clock after the last change, a write that was under way when the file was opened, or one through a memory mapping. It also misses one that keeps the size and puts the modification time back, if the file loses its name too (see the open questions in NOTES.md).
 
 ## What's only tested
 
 - Measuring links and predicting arrivals, and so that a download does finish, and how fast. These run against modeled links that stall, pause and close (src/schedule.tests), and against generated joins, losses and reconnects (src/state.tests). No real slow link has been tried.
-- Telling a rename from an edit, on a fake disk (src/source.tests) and a real one (test/run.py).
-- The rest of what's between the server's state and the network: reading and wording lines, matching each connection to its download, link and open file, noticing a lost or silent link, and waking a link that has something to send. These run on a simulated network (src/main.tests) and on real sockets (test/run.py, up to 1 GiB over 32 links).
+- Telling a rename of the file from an edit, or from a move of its folder, on a fake disk (src/source.tests) and a real one (test/run.py).
+- The rest of what's between the server's state and the network: reading and wording lines, matching each connection to its download, link and open file, noticing a lost or silent link, waking a link that has something to send, getting the last line to a slow link, and answering new callers under load. These run on a simulated network (src/main.tests, and src/talk.tests for slow readers) and on real sockets (test/run.py, up to 1 GiB over 32 links).
