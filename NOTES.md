@@ -1,21 +1,23 @@
 # Notes
 
 ## Open questions
-- **Who may download?** SPEC.md names no accounts, so anyone who can reach the port may fetch any file in the served folder, and nothing is encrypted. Joining a download takes its random id.
-- **Should a download outlive its last link?** SPEC.md only promises that nothing is lost while another link survives, so a download is forgotten when its last link goes.
-- **Should a rename end a download too?** The server knows a version by the file's size and times, and a rename sets its change time just as an edit does. I kept the rule that open links finish the old version. So rule 5 misses an edit that keeps the size and puts the modification time back, if the file is also moved or removed between two of a link's reads. Ending the download on any rename would close that, but then publishing a new version would end every download of the old one.
-- **Should a file that's open for writing be refused?** Today it's served. So rule 5 misses an edit through a memory mapping, or a write that's already under way, since those may leave the file's times alone. Refusing such a file would close most of that where the system can tell, but would also refuse one that a program merely keeps open.
+None.
 
 ## Rules that must always hold
 1. I'm never sent more ahead of a gap than my buffer holds.
 2. If I lose a link, or one stalls, I still get the whole file as long as another survives.
-3. Each byte of the file is credited to exactly one of my links, and duplicates are counted separately.
+3. Each byte of the file is either held or credited to exactly one of my links, and duplicates are counted separately.
 4. Each range goes to the link that's expected to deliver it soonest, and is only duplicated when its link holds up the rest.
 5. The pieces that I'm sent all come from one version of the file that I asked for.
 6. Nobody can read a file outside the served folder, or join my download without its id.
+7. A resume only goes ahead if what I hold is the start of the very version that I'm then sent.
+8. I'm never sent a byte that I said I hold.
 
 ## Other rules
-- The piece at the gap counts against the buffer too. A piece is a 32nd of the buffer, from 1 to 16 KiB, and never more than the buffer. The window is as many pieces as fit in the buffer, up to 1,024 (16 MiB).
+- There's no sign-in or encryption. Anyone who can reach the port may fetch or check any file in the served folder.
+- A download is forgotten with its last link. Resuming is the way back, and starts a new download that affects no other.
+- A rename doesn't end a download, and a file that's open for writing is served. So rules 5 and 7 miss the edits that README.md lists.
+- The piece at the gap counts against the buffer too. A piece is a 32nd of the buffer, from 1 to 16 KiB, and never more than the buffer. Pieces are cut from the first byte that the client doesn't hold. The window is as many pieces as fit in the buffer, up to 1,024 (16 MiB).
 - Arrival is measured by when the server hears the confirmation, so that also decides which of two copies gets the credit.
 - The one exception to rule 4: a link that's new, or has been given nothing for 10 s, gets the least urgent piece, so that it can be measured. A busy link empties once every 10 s, to have its round trip measured again.
 - A link holds up the rest when it carries the gap and nothing else can be sent. It's rescued if its piece should take over twice as long as on another link plus 200 ms, or is 5 s late while another link is idle. All its pieces are then offered to the others, and it's given no more until it confirms one.
@@ -25,4 +27,8 @@
 - A download has at most 32 link names. A finished one can't be joined, so a small file's later links may get `no such download`.
 - Symbolic links aren't followed. They, folders and files that the server may not read all get `no such file`. Names that start with a dot are served. A name that isn't UTF-8 gets `bad request`.
 - If the file is edited during a download, each link ends with `file changed` at its next piece. A change of its permissions, owner or hard links counts as an edit. If it's replaced by a rename, moved or removed, open links finish the old version, and no more can join. So too if a folder above it is moved. But these can't be told from an edit: a second move of the file, a move after its folder's, and, rarely, a removal that's under way just as a read first notices a move.
-- A shutdown ends downloads at once.
+- A change to the file during a check counts as one during a download. The check and the download after it count as one, so a move in each is a second move.
+- A check has no time limit, and its time counts neither as the link's silence nor toward its measured speed. Its memory doesn't grow with HAVE, and other callers are served meanwhile.
+- A check stops within 5 s of the client closing its connection. As in a download, closing just the sending side counts.
+- HAVE has no upper limit. One that's past the file's end gets `file differs` at once, however many digits it has.
+- A shutdown ends checks and downloads at once.
