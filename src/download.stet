@@ -65,11 +65,13 @@ spec fn fits(ledger: Ledger, piece: Int) -> Bool {
   piece < ledger.layout.piece_count and piece < ledger.gap + ledger.layout.window
 }
 
-pub fn Download.new(file_size: Size, buffer: Buffer) -> Download {
+pub fn Download.new(file_size: Size, buffer: Buffer, held: Size = 0) -> Download {
+  require held <= file_size
   claim result.ledger.layout.file_size == file_size and result.ledger.layout.buffer == buffer
+  claim result.ledger.layout.held == held
   claim every piece: Size { not result.ledger.is_confirmed(piece) }
 
-  Download { ledger: Ledger(Layout(file_size, buffer)) }
+  Download { ledger: Ledger(Layout(file_size, buffer, held)) }
 }
 
 // A name that's already here takes over from its old connection, since a client usually notices a
@@ -312,9 +314,11 @@ fn Download.assign_waiting(edit self, now: MonotonicTime) {
 
 // Returns the next range that this link's connection should send.
 pub fn Download.take_range(edit self, index: Size) -> Range? {
-  // It ends within a buffer's length of the first byte that the client hasn't confirmed.
+  // It has no byte that the client held, and ends within a buffer's length of the first one that
+  // the client hasn't confirmed.
   claim if result is some(range) {
-    range.end <= @ledger.layout.start(@ledger.gap) + @ledger.layout.buffer
+    range.start >= @ledger.layout.held
+      and range.end <= @ledger.layout.start(@ledger.gap) + @ledger.layout.buffer
   }
 
   claim (result is not none) == (old @links)[index].has_unsent()
@@ -392,7 +396,9 @@ pub fn Download.summary(self) -> List<Contribution> {
       and each.useful + each.duplicate + each.unconfirmed == @links[index].sent_bytes
   }
 
-  claim if @ledger.is_complete() { result.sum(each => each.useful) == @ledger.layout.file_size }
+  claim if @ledger.is_complete() {
+    @ledger.layout.held + result.sum(each => each.useful) == @ledger.layout.file_size
+  }
 
   var contributions = List<Contribution>()
   for index, credit in @ledger.credits {

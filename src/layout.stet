@@ -1,4 +1,4 @@
-// How a file is cut into pieces, which are numbered from 0.
+// How the part of a file that the client lacks is cut into pieces, which are numbered from 0.
 import ./protocol { Buffer }
 
 // Small pieces let a slow link help, and large ones cost less. The aim is to have this many in the
@@ -16,6 +16,8 @@ pub fn Range.size(self) -> Size { @end - @start }
 
 pub type Layout {
   pub readonly file_size: Size,
+  // How many bytes the client already had, from the file's start.
+  pub readonly held: Size,
   pub readonly buffer: Buffer,
   pub readonly piece_size: Int where 1 <= it <= max_piece_size,
   pub readonly piece_count: Size,
@@ -23,35 +25,38 @@ pub type Layout {
   pub readonly window: Int where 1 <= it <= max_window,
 }
   claim @window * @piece_size <= @buffer
-  claim (@piece_count - 1) * @piece_size < @file_size <= @piece_count * @piece_size
+  claim @held <= @file_size
+  claim (@piece_count - 1) * @piece_size < @file_size - @held <= @piece_count * @piece_size
 
-pub fn Layout.new(file_size: Size, buffer: Buffer) -> Layout {
-  claim result.file_size == file_size and result.buffer == buffer
+pub fn Layout.new(file_size: Size, buffer: Buffer, held: Size = 0) -> Layout {
+  require held <= file_size
+  claim result.file_size == file_size and result.buffer == buffer and result.held == held
 
   piece_size = min((buffer / pieces_per_buffer).clamp(small_piece_size, max_piece_size), buffer)
   Layout {
     file_size,
+    held,
     buffer,
     piece_size,
-    piece_count: file_size.ceil_div(piece_size),
+    piece_count: (file_size - held).ceil_div(piece_size),
     window: min(buffer / piece_size, max_window),
   }
 }
 
 // Where a piece starts. After the last piece, that's the end of the file.
 pub fn Layout.start(self, piece: Size) -> Size {
-  claim if piece == 0 { result == 0 }
+  claim if piece == 0 { result == @held }
   claim if piece == @piece_count { result == @file_size }
 
-  if piece < @piece_count { piece * @piece_size } else { @file_size }
+  if piece < @piece_count { @held + piece * @piece_size } else { @file_size }
 }
 
 pub fn Layout.range(self, piece: Size) -> Range {
   require piece < @piece_count
 
-  // The pieces cover the file, with no overlap and no hole.
+  // The pieces cover all that isn't held, with no overlap and no hole.
   claim result.start == @start(piece) and result.end == @start(piece + 1)
-  claim result.start < result.end <= @file_size
+  claim @held <= result.start < result.end <= @file_size
 
   Range { start: @start(piece), end: @start(piece + 1) }
 }

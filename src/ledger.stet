@@ -16,8 +16,9 @@ pub type Ledger {
   pub readonly credits: List<Credit> = [],
 }
   claim @gap <= @layout.piece_count and are_pieces_from(@layout, @gap + 1, @early)
-  // The links' useful bytes add up to exactly the bytes that the client has.
-  claim @credits.sum(credit => credit.useful) == @layout.start(@gap) + @early.values().sum()
+  // The held bytes and the links' useful ones add up to exactly the bytes that the client has.
+  claim @layout.held + @credits.sum(credit => credit.useful)
+    == @layout.start(@gap) + @early.values().sum()
 
 pub spec fn size_of(layout: Layout, piece: Size) -> Int {
   if piece < layout.piece_count { layout.start(piece + 1) - layout.start(piece) } else { 0 }
@@ -37,7 +38,9 @@ pub fn Ledger.is_confirmed(self, piece: Size) -> Bool { piece < @gap or @early.h
 
 pub fn Ledger.is_complete(self) -> Bool {
   claim result == every piece in 0..@layout.piece_count { @is_confirmed(piece) }
-  claim if result { @credits.sum(credit => credit.useful) == @layout.file_size }
+  claim if result {
+    @layout.held + @credits.sum(credit => credit.useful) == @layout.file_size
+  }
 
   prove not @is_confirmed(@gap)
   @gap == @layout.piece_count

@@ -98,11 +98,12 @@ fn Office.advance(edit self) {
 }
 
 // Fails the test if a rule is broken, or if the download hasn't finished in an hour.
-pub fn run(file_size: Size, buffer: Buffer, lines: [Line]) -> Outcome {
+pub fn run(file_size: Size, buffer: Buffer, lines: [Line], held: Size = 0) -> Outcome {
   var office = Office {
-    download: Download(file_size, buffer),
+    download: Download(file_size, buffer, held),
     wires: lines.map(line => Wire { line }),
     start: Clock.monotonic(),
+    first_missing: held,
   }
 
   while not office.download.ledger.is_complete() {
@@ -110,6 +111,7 @@ pub fn run(file_size: Size, buffer: Buffer, lines: [Line]) -> Outcome {
     for edit wire in office.wires {
       link = wire.link else continue
       while office.download.take_range(link) is some(range) {
+        expect range.start >= held
         expect range.end - office.first_missing <= buffer and not wire.is_closed
         wire.send(range, office.now)
       }
@@ -121,6 +123,7 @@ pub fn run(file_size: Size, buffer: Buffer, lines: [Line]) -> Outcome {
 
   expect office.first_missing == file_size
   summary = office.download.summary()
+  expect held + summary.sum(each => each.useful) == file_size
   for wire in office.wires {
     reported = summary[wire.link else continue]
     expect reported.useful == wire.useful and reported.duplicate == wire.duplicate

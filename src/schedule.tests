@@ -87,6 +87,24 @@ test "the rules hold whatever the other links do, if one survives" (
   _ = office.run((Int(buffer) + 1) * eighths / 8, Int(buffer) + 1, lines)
 }
 
+test "the same rules hold whatever the client holds at the start" (
+  survivor: Drawn,
+  others: [Drawn; 3],
+  buffer: u16,
+  eighths: u8,
+  held: u32,
+) {
+  lines = others.map(other => other.line()) + [Drawn { ..survivor, trouble: :healthy }.line()]
+  _ = office.run(Int(held) + (Int(buffer) + 1) * eighths / 8, Int(buffer) + 1, lines, held)
+}
+
+test "what's left of a file is scheduled and rescued just as a whole file of that size is" {
+  lines = [dsl, Line { ..lte, stalls_at: 1s, resumes_at: 3s }, satellite]
+  held = each(1, 5001, 5 << 30)
+  expect office.run(held + 4 * megabyte, 256 << 10, lines, held)
+    == office.run(4 * megabyte, 256 << 10, lines)
+}
+
 // A link that has just had a piece confirmed after `round_trip`.
 fn measured(round_trip: Duration) -> Link {
   now = Clock.monotonic()

@@ -223,7 +223,8 @@ pub fn State.summary(self, place: Place) -> List<Contribution> {
   claim if succeeds {
     download = @entries.at(place.id).download
     result == download.summary()
-      and result.sum(each => each.useful) == download.ledger.layout.file_size
+      and download.ledger.layout.held + result.sum(each => each.useful)
+        == download.ledger.layout.file_size
   }
 
   if not @holds(place) { fail Refusal.replaced }
