@@ -19,6 +19,9 @@ pub type Request = get(link: LinkName, buffer: Buffer, path: Text) | join(link: 
 // What became of the bytes that were sent on one link.
 pub data Contribution { link: LinkName, useful: Size, duplicate: Size, unconfirmed: Size }
 
+// `held` is none unless the download was resumed.
+pub data Summary { held: Size?, contributions: List<Contribution> }
+
 // Why the server ends a connection without a summary.
 pub table Refusal  | reason: Str {
   bad_request      | "bad request"
@@ -57,9 +60,10 @@ pub fn piece_header(range: Range) -> Text { "piece {range.start} {range.size()}\
 // Returns the offset in `got OFFSET`.
 pub fn parse_confirmation(line: [u8]) -> Int? { (try line.strip_prefix("got ")).parse_digits(10) }
 
-pub fn summary(contributions: [Contribution]) -> Text {
+pub fn Summary.lines(self) -> Text {
   var text = ""
-  for each in contributions {
+  if @held is some(held) { text.add("held {held}\n") }
+  for each in @contributions {
     text.add("link {each.link} useful {each.useful} duplicate {each.duplicate} ")
     text.add("unconfirmed {each.unconfirmed}\n")
   }

@@ -18,3 +18,10 @@ test "a malformed request is refused" {
   )
   expect parse_request(line) is none
 }
+
+test "only a resumed download's summary says what was held, even if that's nothing" {
+  contributions = [Contribution { link: "dsl", useful: 6, duplicate: 0, unconfirmed: 0 }]
+  rest = "link dsl useful 6 duplicate 0 unconfirmed 0\ndone\n"
+  expect Summary { held: none, contributions }.lines() == rest
+  expect Summary { held: 0, contributions }.lines() == "held 0\n" + rest
+}

@@ -4,15 +4,15 @@ import shared_state { SharedState, Table, Tx, Visitor }
 import tasks
 import ./download { Download, Seat }
 import ./layout { Range }
-import ./protocol { Buffer, Contribution, LinkName, Refusal }
+import ./protocol { Buffer, LinkName, Refusal, Summary }
 import ./source { Version }
 
 const changed = tasks.Notify.new()
 
 pub shared port Shared = SharedState<State>
 
-// Which file a download is of.
-pub data Origin { path: Text, version: Version }
+// Which file a download is of and, if it's a resumed one, how much of that the client held.
+pub data Origin { path: Text, version: Version, held: Size? = none }
 
 // A connection's download, and its seat there.
 pub data Place { id: Text, seat: Seat }
@@ -31,7 +31,13 @@ pub type State { entries: Table<Text, Entry> = Table() }
       entry.download.ledger.is_complete() or entry.download.is_moving()
     }
   }
-  // A download keeps the file and the buffer that it started with.
+  // A download leaves out exactly the bytes that its client held.
+  claim every id: Text {
+    if @entries.get(id) is some(entry) {
+      entry.download.ledger.layout.held == (entry.origin.held else 0)
+    }
+  }
+  // A download keeps the file, the held bytes and the buffer that it started with.
   claim every method except [start, visit_tables] {
     every id: Text {
       if @entries.get(id) is some(entry) {
@@ -78,7 +84,12 @@ pub fn State.start(
       and entry.download.ledger.layout.file_size == origin.version.size
   }
 
-  var download = Download(origin.version.size, buffer)
+  // It touches no other download, even one of the same file.
+  claim every other: Text {
+    other == id or identical(@entries.get(other), (old @entries).get(other))
+  }
+
+  var download = Download(origin.version.size, buffer, origin.held else 0)
   seat = download.join(link)
   dispatch(edit download, edit tx, id)
   @entries.put(id, Entry { origin, download })
@@ -154,6 +165,7 @@ pub fn State.take_range(edit self, place: Place) -> Range? {
   claim if result is some(range) {
     (old self).is_running(place)
       and @entries.get(place.id) is some(entry)
+      and range.start >= (entry.origin.held else 0)
       and range.end
         <= entry.download.ledger.layout.start(entry.download.ledger.gap)
           + entry.download.ledger.layout.buffer
@@ -215,20 +227,22 @@ pub fn State.check_progress(edit self, edit tx: Tx, place: Place) {
 }
 
 // Call this once the connection is no longer running.
-pub fn State.summary(self, place: Place) -> List<Contribution> {
+pub fn State.summary(self, place: Place) -> Summary {
   require not @is_running(place)
 
   // It's the summary of this connection's download, which is complete.
   claim succeeds == @holds(place)
   claim if succeeds {
     download = @entries.at(place.id).download
-    result == download.summary()
-      and download.ledger.layout.held + result.sum(each => each.useful)
+    result.held == @entries.at(place.id).origin.held
+      and result.contributions == download.summary()
+      and (result.held else 0) + result.contributions.sum(each => each.useful)
         == download.ledger.layout.file_size
   }
 
   if not @holds(place) { fail Refusal.replaced }
-  @entries.at(place.id).download.summary()
+  entry = @entries.at(place.id)
+  Summary { held: entry.origin.held, contributions: entry.download.summary() }
 }
 
 fn dispatch(edit download: Download, edit tx: Tx, id: Str) {

@@ -56,7 +56,8 @@ data Connection { name: Name, place: Place, is_open: Bool = true, unconfirmed: L
 data Client {
   connections: List<Connection>,
   buffer: Int,
-  has_byte: List<Bool> = List.filled(version.size, false),
+  held: Int,
+  has_byte: List<Bool>,
   sent: [Int; 3] = [0; 3],
   useful: [Int; 3] = [0; 3],
   duplicate: [Int; 3] = [0; 3],
@@ -77,6 +78,7 @@ fn Client.join(edit self, edit state: State, edit tx: Tx, name: Name) {
 fn Client.receive(edit self, edit state: State, index: Size) {
   range = state.take_range(@connections[index].place) else return
   expect @connections[index].is_open and range.end - @first_missing() <= @buffer
+  expect range.start >= @held
   @connections[index].unconfirmed.push(range)
   @sent[Int(@connections[index].name)] += range.size()
 }
@@ -114,15 +116,35 @@ fn Client.take_step(edit self, edit state: State, edit tx: Tx, step: Step) {
 }
 
 type SmallBuffer = Int where 500 <= it <= 6000
+type Held = Int where 0 <= it <= 10_240
 
 test "after any joins, losses and reconnects, one link can finish while the rest stall" (
   steps: List<Step>,
   buffer: SmallBuffer,
   survivor: u8,
 ) {
+  play_to_the_end(steps, buffer, survivor, held: none)
+}
+
+test "so can one link of a resumed download, and what's held is neither sent nor credited" (
+  steps: List<Step>,
+  buffer: SmallBuffer,
+  survivor: u8,
+  held: Held,
+) {
+  play_to_the_end(steps, buffer, survivor, held)
+}
+
+fn play_to_the_end(steps: [Step], buffer: Buffer, survivor: u8, held: Size?) {
   var state = State {}, tx = Tx.for_test()
-  place = state.start(edit tx, "id", Origin { path: "map", version }, buffer, "dsl")
-  var client = Client { connections: [Connection { name: :dsl, place }], buffer }
+  place = state.start(edit tx, "id", Origin { path: "map", version, held }, buffer, "dsl")
+  var client = Client {
+    connections: [Connection { name: :dsl, place }],
+    buffer,
+    held: held else 0,
+    has_byte: List.filled_by(version.size, byte => byte < (held else 0)),
+  }
+
   for step in steps {
     if not client.is_done() { client.take_step(edit state, edit tx, step) }
   }
@@ -142,9 +164,10 @@ test "after any joins, losses and reconnects, one link can finish while the rest
   }
 
   summary = state.summary(last)
-  expect Set.of(summary.map(each => each.link[..]))
+  expect summary.held == held
+  expect Set.of(summary.contributions.map(each => each.link[..]))
     == Set.of(client.connections.map(each => each.name.name))
-  for each in summary {
+  for each in summary.contributions {
     link = Int(Name.from_name(each.link) else panic("an unknown link"))
     expect (each.useful, each.duplicate) == (client.useful[link], client.duplicate[link])
     expect each.unconfirmed == client.sent[link] - each.useful - each.duplicate

@@ -94,7 +94,7 @@ fn carry(edit connection: listener.Connection, place: Place, file: Source) {
     () => tasks.cancel_when(() => send_pieces(socket, place, file), () => limit_last_write(place)),
   )
   if tasks.is_canceled() { fail listener.EndReason.aborted }
-  connection.send(protocol.summary(shared_state.read(Shared, state => state.summary(place))))
+  connection.send(shared_state.read(Shared, state => state.summary(place)).lines())
 }
 
 fn is_running(place: Place) -> Bool { shared_state.read(Shared, state => state.is_running(place)) }
