@@ -1,6 +1,8 @@
 // These tests run the real main on a simulated network, disk and clock.
+import codec
+import sha256
 import tasks
-import server/scenarios { checkpoint, close, send_sigterm, wait, write_bytes, write_file }
+import server/scenarios { checkpoint, close, send_sigterm, start, wait, write_bytes, write_file }
 
 const alphabet = "abcdefghijklmnopqrstuvwxyz"
 
@@ -14,6 +16,7 @@ fn with_server(scenario: fn()) {
     files: [
       ("files/alphabet", alphabet),
       ("files/digits", digits),
+      ("files/hello.txt", "hello\n"),
       ("files/maps/empty", ""),
       ("secret", "hidden"),
     ],
@@ -346,5 +349,136 @@ test "a shutdown doesn't wait for a download" with scenarios {
     elapsed_ms = checkpoint().at - since.at
     expect elapsed_ms < 1000
     expect receive("a") == "error shutting down\n"
+  })
+}
+
+// The digests of no bytes, `hel`, `hex` and all of hello.txt.
+const of_nothing = "e3b0c44298fc1c149afbf4c8996fb92427ae41e4649b934ca495991b7852b855"
+const of_hel = "d6a81f224bbf2f7c22baddbd5d40730eb20cfb0b3d74e10cab61788214caceb1"
+const of_hex = "128df13c1e54ffaaafcc9d07ec7427d61f764214e6ae0321de23c94d261d0860"
+const of_hello = "5891b5b522d5df086d0ff0b110fbd9d21bb4fc7163af34d08286a2e846f6be03"
+
+fn summary_of_dsl(held: Int, useful: Int) -> Text {
+  "held {held}\nlink dsl useful {useful} duplicate 0 unconfirmed 0\ndone\n"
+}
+
+fn resume_digits(link: Str, buffer: Int, have: Size) -> Text {
+  "resume {link} {buffer} {have} {codec.hex(sha256.sha256(digits[..have]))} digits\n"
+}
+
+test "a resume is sent only what it lacks, and can confirm nothing else" with scenarios {
+  with_server(() => {
+    reply = send("a", "resume dsl 65536 3 {of_hel} hello.txt\n")
+    expect reply == "download {id_in(reply)} 6\npiece 3 3\nlo\n"
+    if each(true, false) {
+      expect send("a", "got 3\n") == summary_of_dsl(held: 3, useful: 3)
+    } else {
+      expect send("a", "got 0\n") == "error bad confirmation\n"
+    }
+  })
+}
+
+test "a finished file that matches gets the summary at once" with scenarios {
+  with_server(() => {
+    reply = send("a", "resume dsl 65536 6 {of_hello.upper_ascii()} hello.txt\n")
+    expect reply == "download {id_in(reply)} 6\n" + summary_of_dsl(held: 6, useful: 0)
+    empty = send("b", "resume dsl 65536 0 {of_nothing} maps/empty\n")
+    expect empty == "download {id_in(empty)} 0\n" + summary_of_dsl(held: 0, useful: 0)
+  })
+}
+
+test "a resume that holds nothing gets the whole file" with scenarios {
+  with_server(() => {
+    reply = send("a", "resume dsl 65536 0 {of_nothing} hello.txt\n")
+    expect reply == "download {id_in(reply)} 6\npiece 0 6\nhello\n"
+    expect send("a", "got 0\n") == summary_of_dsl(held: 0, useful: 6)
+  })
+}
+
+test "a resume that's refused gets one line, which says why" with scenarios {
+  with_server(() => {
+    for (arguments, reason) in [
+      ("3 {of_hex} hello.txt", "file differs"),
+      ("7 {of_hello} hello.txt", "file differs"),
+      ("0 {of_hel} hello.txt", "file differs"),
+      ("{"9".repeat(30)} {of_hello} hello.txt", "file differs"),
+      ("-1 {of_hel} missing", "bad request"),
+      ("3 {of_hel[1..]} missing", "bad request"),
+      ("3 g{of_hel[1..]} missing", "bad request"),
+      ("3 {of_hel} ../hello.txt", "no such file"),
+      ("0 {of_nothing} ../secret", "no such file"),
+    ] {
+      reply = write_bytes(arguments, "resume dsl 65536 {arguments}\n", 1s)
+      expect reply.bytes() == "error {reason}\n" and reply.is_closed()
+    }
+  })
+}
+
+test "a file that has grown can be resumed, until its start changes" with scenarios {
+  with_server(() => {
+    request = "resume dsl 65536 6 {of_hello} log.txt\n"
+    write_file("files/log.txt", "hello\nworld\n")
+    reply = send("a", request)
+    expect reply == "download {id_in(reply)} 12\npiece 6 6\nworld\n"
+    expect send("a", "got 6\n") == summary_of_dsl(held: 6, useful: 6)
+    write_file("files/log.txt", "jello\nworld\n")
+    expect send("b", request) == "error file differs\n"
+  })
+}
+
+test "a resume's pieces and its buffer count from the first byte that it lacks" with scenarios {
+  with_server(() => {
+    write_file("files/digits", digits[..10_000])
+    reply = send("a", resume_digits("dsl", 2048, 5001))
+    expect reply.starts_with("download {id_in(reply)} 10000\n")
+    expect pieces_in(reply) == [(5001, copy digits[5001..6025]), (6025, copy digits[6025..7049])]
+    expect receive("a") == ""
+    expect send("a", "got 5001\n") == "piece 7049 1024\n" + digits[7049..8073]
+    expect send("a", "got 6025\n") == "piece 8073 1024\n" + digits[8073..9097]
+    expect send("a", "got 7049\n") == "piece 9097 903\n" + digits[9097..10_000]
+    expect send("a", "got 8073\ngot 9097\n") == summary_of_dsl(held: 5001, useful: 4999)
+  })
+}
+
+test "after a restart, other links join a resume and finish it without its first" with scenarios {
+  with_server(() => {
+    before = send("old", "get dsl 4096 digits\n")
+    send_sigterm()
+    write_file("files/digits", digits)
+    start([])
+    expect send("late", "join lte {id_in(before)}\n") == "error no such download\n"
+
+    id = id_in(send("a", resume_digits("dsl", 4096, 2048)))
+    second = send("b", "join lte {id}\n")
+    third = send("c", "join satellite {id}\n")
+    close("a")
+    (lte, satellite) = tasks.all(() => play_link("b", second), () => play_link("c", third))
+    expect assembled(before + lte + satellite) == digits
+
+    summary = lte.cut_text("held 2048\n").1 else panic("no held line")
+    expect satellite.ends_with("held 2048\n" + summary)
+    counts = summary.lines().filter_map(line => line.cut_text(" useful ").1)
+    expect counts.size == 3
+    expect counts.sum(line => line.cut(' ').0.to_int() else panic("no count")) == 10_240 - 2048
+  })
+}
+
+test "resumes and a get of one file run at once under one link name" with scenarios {
+  with_server(() => {
+    first = send("a", "get dsl 4096 digits\n")
+    (whole, most, least) = simulate(
+      only: [],
+      () => tasks.all(
+        () => play_link("a", first),
+        () => play_link("b", send("b", resume_digits("dsl", 4096, 1024))),
+        () => play_link("c", send("c", resume_digits("dsl", 4096, 7168))),
+      ),
+    )
+
+    expect Set.of([id_in(whole), id_in(most), id_in(least)]).size == 3
+    expect assembled(whole) == digits and not whole.contains("held")
+    expect whole.ends_with("link dsl useful 10240 duplicate 0 unconfirmed 0\ndone\n")
+    expect assembled(most) == digits[1024..] and most.ends_with(summary_of_dsl(1024, 9216))
+    expect assembled(least) == digits[7168..] and least.ends_with(summary_of_dsl(7168, 3072))
   })
 }

@@ -1,5 +1,6 @@
 // The lines that a client and the server exchange. README.md describes them.
 
+import codec
 import ./layout { Range }
 
 pub const max_line_size = 8192
@@ -13,8 +14,17 @@ pub type LinkName = Text where 1 <= it.size <= 64 and it.bytes.all(c => name_cha
 // How many bytes the client can hold, counted from the first one that it's missing.
 pub type Buffer = Int where it >= 1
 
+// A SHA-256 digest.
+pub type Digest = List<u8> where it.size == 32
+
+// The bytes that a client says it holds, from a file's start.
+pub data Prefix { size: Size, digest: Digest }
+
 // The first line on a connection.
-pub type Request = get(link: LinkName, buffer: Buffer, path: Text) | join(link: LinkName, id: Text)
+pub type Request =
+  | get(link: LinkName, buffer: Buffer, path: Text)
+  | resume(link: LinkName, buffer: Buffer, held: Prefix, path: Text)
+  | join(link: LinkName, id: Text)
 
 // What became of the bytes that were sent on one link.
 pub data Contribution { link: LinkName, useful: Size, duplicate: Size, unconfirmed: Size }
@@ -31,6 +41,7 @@ pub table Refusal  | reason: Str {
   no_such_download | "no such download"
   no_such_file     | "no such file"
   file_changed     | "file changed"
+  file_differs     | "file differs"
   unreadable       | "can't read file"
   full             | "server full"
   shutting_down    | "shutting down"
@@ -47,6 +58,17 @@ pub fn parse_request(line: [u8]) -> Request? {
     "get" => {
       (buffer, path) = (try rest).cut(' ')
       :get(link, try Buffer.of(try buffer.parse_digits(10)), try path)
+    }
+    "resume" => {
+      (buffer, after_buffer) = (try rest).cut(' ')
+      (have, after_have) = (try after_buffer).cut(' ')
+      (digest, path) = (try after_have).cut(' ')
+      held = Prefix {
+        size: try have.parse_size_clamped(),  // One that's too large is still past the file's end.
+        digest: try Digest.of(try codec.from_hex(digest)),
+      }
+
+      :resume(link, try Buffer.of(try buffer.parse_digits(10)), held, try path)
     }
     "join" => :join(link, try rest)
     else => none

@@ -25,3 +25,31 @@ test "only a resumed download's summary says what was held, even if that's nothi
   expect Summary { held: none, contributions }.lines() == rest
   expect Summary { held: 0, contributions }.lines() == "held 0\n" + rest
 }
+
+const digest = "aB".repeat(32)
+
+expect parse_request("resume dsl 4096 17 {digest} maps/north field.tif") == :resume(
+  "dsl",
+  4096,
+  Prefix { size: 17, digest: List.filled(32, 0xab) },
+  "maps/north field.tif",
+)
+
+test "a malformed resume is refused" {
+  arguments = each(
+    "dsl 4096 17 {digest}",
+    "dsl 4096 {digest} a",
+    "dsl 4096  {digest} a",
+    "dsl 4096 -1 {digest} a",
+    "dsl 4096 +1 {digest} a",
+    "dsl 4096 0x1 {digest} a",
+    "dsl 0 17 {digest} a",
+    "d/l 4096 17 {digest} a",
+    "dsl 4096 17  a",
+    "dsl 4096 17 {digest[1..]} a",
+    "dsl 4096 17 {digest[2..]} a",
+    "dsl 4096 17 {digest}00 a",
+    "dsl 4096 17 g{digest[1..]} a",
+  )
+  expect parse_request("resume {arguments}") is none
+}

@@ -77,7 +77,7 @@ fn Source.has_left_its_folder(self) -> Bool {
 }
 
 // Reads a Source for as long as its contents stay as they were when it was opened.
-pub type Reader { source: read Source, version: Version, standing: Standing }
+pub type Reader { pub readonly source: read Source, version: Version, standing: Standing }
   claim @version == Version { ..@source.version, changed: @version.changed }
   claim if @standing is :in_place { @version == @source.version }
 

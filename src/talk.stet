@@ -5,9 +5,10 @@ import shared_state
 import tasks
 import server/config
 import server/listener
+import ./check
 import ./link { max_silence }
-import ./protocol { Buffer, LinkName, Refusal }
-import ./source { Source }
+import ./protocol { Buffer, LinkName, Prefix, Refusal }
+import ./source { Reader, Source }
 import ./state { Origin, Place, Shared }
 
 // How long a write may wait once the link's part in its download is over.
@@ -39,22 +40,32 @@ fn serve_link(edit connection: listener.Connection, folder: Path) {
   connection.mark_idle()
   line = connection.read_line(protocol.max_line_size)
   request = protocol.parse_request(line) else fail Refusal.bad_request
-  (file, place) = match request {
-    :get(link, buffer, path) => start(folder, path, buffer, link)
-    :join(link, id) => join(folder, id, link)
+  match request {
+    :get(link, buffer, path) => start(edit connection, folder, path, buffer, link, none)
+    :resume(link, buffer, held, path) => start(edit connection, folder, path, buffer, link, held)
+    :join(link, id) => {
+      (file, place) = join(folder, id, link)
+      carry(edit connection, place, file.reader())
+    }
   }
-
-  member = Member { place }
-  carry(edit connection, member.place, file)
 }
 
-fn start(folder: Path, path: Str, buffer: Buffer, link: LinkName) -> (Source, Place) {
+// Starts a download, and serves its first link. `held` is none unless it's a resumed one.
+fn start(
+  edit connection: listener.Connection,
+  folder: Path,
+  path: Str,
+  buffer: Buffer,
+  link: LinkName,
+  held: Prefix?,
+) {
   // The id is drawn for this download, which is of the file and the buffer that were asked for.
   claim before state.State.start(id: id, origin: origin, buffer: size) {
     last Random.bytes returned bytes
       and id == codec.hex(bytes)
       and size == buffer
       and origin.path == path
+      and origin.held == held?.size
       and any source.open(_, opened) returned file {
         opened == path and origin.version == file.version
       }
@@ -62,10 +73,16 @@ fn start(folder: Path, path: Str, buffer: Buffer, link: LinkName) -> (Source, Pl
 
   if not config.has_memory_for_growth() { fail Refusal.full }
   file = source.open(folder, path)
+  var reader = file.reader()
+  if held is some(prefix) {
+    check.compare(edit reader, prefix)
+    if not config.has_memory_for_growth() { fail Refusal.full }  // A check can take hours.
+  }
+
   id = codec.hex(Random.bytes(16))
-  origin = Origin { path, version: file.version }
+  origin = Origin { path, version: file.version, held: held?.size }
   place = shared_state.change(Shared, (state, tx) => state.start(edit tx, id, origin, buffer, link))
-  (file, place)
+  carry(edit connection, place, reader)
 }
 
 // Each link opens the file for itself, so that none depends on another staying connected.
@@ -85,13 +102,17 @@ fn join(folder: Path, id: Str, link: LinkName) -> (Source, Place) {
 }
 
 // Sending has a task of its own, so that a confirmation is heard, and timed, while a write waits.
-fn carry(edit connection: listener.Connection, place: Place, file: Source) {
-  connection.send(protocol.greeting(place.id, file.version.size))
+fn carry(edit connection: listener.Connection, place: Place, reader: Reader) {
+  _member = Member { place }
+  connection.send(protocol.greeting(place.id, reader.source.version.size))
   connection.flush()
   socket = connection.socket
   _ = tasks.all(
     () => read_confirmations(edit connection, place),
-    () => tasks.cancel_when(() => send_pieces(socket, place, file), () => limit_last_write(place)),
+    () => tasks.cancel_when(
+      () => send_pieces(socket, place, reader),
+      () => limit_last_write(place),
+    ),
   )
   if tasks.is_canceled() { fail listener.EndReason.aborted }
   connection.send(shared_state.read(Shared, state => state.summary(place)).lines())
@@ -130,7 +151,7 @@ fn limit_last_write(place: Place) {
 
 fn has_news(place: Place) -> Bool { shared_state.read(Shared, state => state.has_news(place)) }
 
-fn send_pieces(socket: net.ConnId, place: Place, file: Source) {
+fn send_pieces(socket: net.ConnId, place: Place, take reader: Reader) {
   // All that it writes is the range that it last took: its header, and then what was read for it.
   claim before Net.write(_, piece) {
     last state.State.take_range returned taken
@@ -148,7 +169,6 @@ fn send_pieces(socket: net.ConnId, place: Place, file: Source) {
     every Net.write returned outcome { outcome is :sent }
   }
 
-  var reader = file.reader()
   while place.news().wait_until(forever, () => has_news(place)) {
     invariant Net.write.calls.size <= state.State.take_range.calls.size
 

@@ -1,0 +1,44 @@
+import io
+import random
+import system { FakeDisk }
+
+with Fs, Disk, FileInfo, FileControl = FakeDisk.new()
+
+fn noise(size: Size) -> List<u8> {
+  var rng = random.new(1)
+  List.filled_by(size, _ => u8(rng.below(256)))
+}
+
+fn prefix_of(bytes: [u8]) -> Prefix {
+  Prefix { size: bytes.size, digest: copy sha256.sha256(bytes)[..] }
+}
+
+fn compare_with(contents: [u8], held: Prefix) {
+  io.make_folders("files")
+  io.save("files/map", contents)
+  file = source.open("files", "map")
+  var reader = file.reader()
+  compare(edit reader, held)
+}
+
+test "a file matches until one of the held bytes differs, wherever the chunks end" {
+  size = each(0, 1, chunk_size - 1, chunk_size, chunk_size + 1, 2 * chunk_size + 1)
+  var contents = noise(size + each(0, 1))
+  held = prefix_of(contents[..size])
+  expect compare_with(contents, held) succeeds
+  if contents.size > size { contents[size] ^= 1 }
+  expect compare_with(contents, held) succeeds
+  if size == 0 { return }
+  contents[each(0, size - 1)] ^= 1
+  expect compare_with(contents, held) fails :file_differs
+}
+
+test "a file that's too short differs, even with its own digest" {
+  held = Prefix { ..prefix_of("old"), size: each(4, Size.largest()) }
+  expect compare_with("old", held) fails :file_differs
+}
+
+test "a disk that fails isn't taken for a file that differs" {
+  Disk.read_at.answer_next(:failed(:other))
+  expect compare_with("old", prefix_of("old")) fails :unreadable
+}
