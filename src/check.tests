@@ -18,7 +18,7 @@ fn compare_with(contents: [u8], held: Prefix) {
   io.save("files/map", contents)
   file = source.open("files", "map")
   var reader = file.reader()
-  compare(edit reader, held)
+  compare(edit reader, held, _ => {})
 }
 
 test "a file matches until one of the held bytes differs, wherever the chunks end" {

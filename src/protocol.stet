@@ -75,6 +75,8 @@ pub fn parse_request(line: [u8]) -> Request? {
   }
 }
 
+pub fn progress(checked: Size) -> Text { "checking {checked}\n" }
+
 pub fn greeting(id: Str, file_size: Size) -> Text { "download {id} {file_size}\n" }
 
 pub fn piece_header(range: Range) -> Text { "piece {range.start} {range.size()}\n" }

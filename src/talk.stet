@@ -14,6 +14,11 @@ import ./state { Origin, Place, Shared }
 // How long a write may wait once the link's part in its download is over.
 const last_write_timeout = 4m
 
+// How often a check says how far it has got, and looks whether its client is still there.
+const progress_interval = 1s
+
+const never_woken = tasks.Notify.new()
+
 pub const options: listener.Options = listener.Options {
   write_timeout: last_write_timeout,
   // The last line may be behind pieces, whose confirmations would reset a socket that's closed.
@@ -75,7 +80,7 @@ fn start(
   file = source.open(folder, path)
   var reader = file.reader()
   if held is some(prefix) {
-    check.compare(edit reader, prefix)
+    check_held(edit connection, edit reader, prefix)
     if not config.has_memory_for_growth() { fail Refusal.full }  // A check can take hours.
   }
 
@@ -83,6 +88,24 @@ fn start(
   origin = Origin { path, version: file.version, held: held?.size }
   place = shared_state.change(Shared, (state, tx) => state.start(edit tx, id, origin, buffer, link))
   carry(edit connection, place, reader)
+}
+
+// The download doesn't exist yet, so none of this time counts against the link. The connection
+// isn't marked as idle, so that a shutdown can't cancel it partway through a line.
+fn check_held(edit connection: listener.Connection, edit reader: Reader, held: Prefix) {
+  var reported_at = Clock.monotonic()
+  check.compare(edit reader, held, checked => {
+    if tasks.sleep(0s) is not :woke { fail listener.EndReason.aborted }
+    if listener.is_draining() { fail Refusal.shutting_down }
+    if Clock.monotonic() - reported_at < progress_interval { return }
+    if connection.wait_for(never_woken, 0s, () => false) is :peer_closed {
+      fail listener.EndReason.closed
+    }
+
+    reported_at = Clock.monotonic()
+    connection.send(protocol.progress(checked))
+    connection.flush()
+  })
 }
 
 // Each link opens the file for itself, so that none depends on another staying connected.

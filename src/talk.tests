@@ -1,7 +1,10 @@
 // These tests play a client on a simulated socket, so that they decide when it's read.
 import fake_net { FakeNet, Network, new_fake_network }
+import file_details
 import io
-import system { FakeDisk }
+import sha256
+import sim { Sim }
+import system { FakeDisk, OpenFile }
 import server/fakes { FakeSignal }
 
 with Fs, Disk, FileInfo, FileControl = FakeDisk.new()
@@ -140,5 +143,142 @@ test "a slow link is told why it's closed, after the pieces that it was still be
     _ = tasks.sleep(1s)
     io.Folder.open_to_edit("files").open_to_write("map").write_at(0, "y")
     expect dsl.confirm(each(3s, 30s)) == "error file changed"
+  })
+}
+
+// Work takes no time in a test, so this makes a check slow. It leaves pieces as quick as they were.
+data SlowDisk {
+  per_chunk: Duration,
+  edited: Text? = none,  // a file that's edited, keeping its size and time, as a piece is read
+}
+
+SlowDisk is Disk {
+  fn read_at(self, file: OpenFile, at: Int, edit into: [u8]) -> Disk.read_at {
+    if into.size > piece_size { Sim.delay(@per_chunk.ms()) }
+    if into.size <= piece_size and @edited is some(name) {
+      edit_secretly(name) catch e { panic("can't edit: {e}") }
+    }
+
+    Disk.read_at(file, at, edit into)
+  }
+
+  forward open, open_like, open_to_change, open_above, save_target, draft, draft_in_turn, draft_like
+  forward create_to_replace, publish, copy_range, read_at_yielding, write_at, sync, sync_yielding
+
+  forward resize,
+    reserve,
+    truncate_and_reopen,
+    size,
+    stat_file,
+    lock,
+    is_locked,
+    sync_parent,
+    unlink
+
+  forward keep_open, free_space, close, real_path
+}
+
+fn edit_secretly(name: Str) {
+  file = io.Folder.open_to_edit("files").open_to_write(name)
+  modified = file.stat().modified
+  file.write_at(have, "y")
+  file_details.set_metadata(file, modified: modified)
+}
+
+// Checking this much takes nine chunks, and leaves four pieces.
+const have = 36 * piece_size
+
+fn resume_map() -> Wire {
+  Wire("resume dsl 1000000 {have} {codec.hex(sha256.sha256("x".repeat(have)))} map")
+}
+
+// Returns the first line that isn't about a check's progress.
+fn Wire.answer(edit self) -> Text {
+  loop {
+    line = @next_line()
+    if not line.starts_with("checking ") { return line }
+  }
+}
+
+test "a check says how far it has got about once a second, but not in its first"
+    with Disk = SlowDisk { per_chunk: 260ms } {
+  with_server(() => {
+    var dsl = resume_map()
+    expect dsl.next_line() == "checking {4 << 16}"
+    expect dsl.next_line() == "checking {8 << 16}"
+    expect dsl.next_line().starts_with("download ")
+  })
+}
+
+test "a check's time doesn't count as silence, however long it is"
+    with Disk = SlowDisk { per_chunk: each(10s, 1h) } {
+  with_server(() => {
+    var dsl = resume_map()
+    expect dsl.answer().starts_with("download ")
+    expect dsl.confirm(59s) == "done"
+  })
+}
+
+test "other callers are served during a check" with Disk = SlowDisk { per_chunk: 100ms } {
+  with_server(() => {
+    var dsl = resume_map()
+    var lte = Wire("get lte 1000000 map")
+    expect lte.next_line().starts_with("download ") and lte.next_line().starts_with("piece ")
+    expect Fs.open_count() == 2 and Net.peek(dsl.socket) is :quiet
+  })
+}
+
+test "a check stops once its client has closed" with Disk = SlowDisk { per_chunk: 1s } {
+  with_server(() => {
+    var dsl = resume_map()
+    expect dsl.next_line().starts_with("checking ") and Fs.open_count() == 1
+    if each(true, false) { Net.close(dsl.socket) } else { Net.shutdown(dsl.socket) }
+    _ = tasks.sleep(3s)
+    expect Fs.open_count() == 0
+  })
+}
+
+test "a shutdown ends a check"
+    with Disk = SlowDisk { per_chunk: 900ms }, Signal = FakeSignal { at_ms: each(1500, 4000) } {
+  with_server(() => {
+    var dsl = resume_map()
+    expect dsl.answer() == "error shutting down"
+  })
+}
+
+test "an edit during a check is noticed, even of bytes that it has passed"
+    with Disk = SlowDisk { per_chunk: 1s } {
+  with_server(() => {
+    var dsl = resume_map()
+    expect dsl.next_line().starts_with("checking ")
+    file = io.Folder.open_to_edit("files").open_to_write("map")
+    if each(true, false) { file.write_at(0, "y") } else { file.resize(1) }
+    expect dsl.answer() == "error file changed"
+  })
+}
+
+test "a file that's replaced during a check is sent as it was, and no link can join"
+    with Disk = SlowDisk { per_chunk: 1s } {
+  with_server(() => {
+    var dsl = resume_map()
+    expect dsl.next_line().starts_with("checking ")
+    io.save("files/draft", "y".repeat(file_size))
+    io.rename("files/draft", "files/map")
+    var lte = Wire("join lte {second_word(dsl.answer())}")
+    expect lte.next_line() == "error file changed"
+    while dsl.unread.size < piece_size { dsl.fill() }
+    expect dsl.unread.starts_with("piece {have} {piece_size}\nxxx")
+    expect dsl.confirm(1ms) == "done"
+  })
+}
+
+test "a move during a check doesn't excuse an edit that comes just after it"
+    with Disk = SlowDisk { per_chunk: 1s, edited: "backup" } {
+  with_server(() => {
+    var dsl = resume_map()
+    expect dsl.next_line().starts_with("checking ")
+    io.rename("files/map", "files/backup")
+    expect dsl.answer().starts_with("download ")
+    expect dsl.next_line() == "error file changed"
   })
 }
