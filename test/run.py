@@ -1,6 +1,8 @@
 #!/usr/bin/env python3
 """Runs the built server over real sockets, against a client that shares no code with it."""
 import asyncio
+import contextlib
+import hashlib
 import os
 import random
 import selectors
@@ -16,15 +18,22 @@ MB = 1 << 20
 class Download:
     """Checks each piece against the file and the buffer as it arrives."""
 
-    def __init__(self, name, buffer):
-        self.name, self.buffer = name, buffer
+    def __init__(self, name, buffer, held=None):
+        self.name, self.buffer, self.held = name, buffer, held
         self.file = open(f"files/{name}", "rb")
         self.size = os.path.getsize(f"files/{name}")
         self.id = asyncio.Future()
-        self.gap, self.early = 0, {}
+        self.gap, self.early = held or 0, {}
+
+    def first_line(self, link):
+        if self.held is None:
+            return f"get {link} {self.buffer} {self.name}"
+        digest = hashlib.sha256(self.file.read(self.held)).hexdigest()
+        return f"resume {link} {self.buffer} {self.held} {digest} {self.name}"
 
     def receive(self, offset, contents):
         assert contents == os.pread(self.file.fileno(), len(contents), offset)
+        assert offset >= (self.held or 0)
         assert offset + len(contents) <= self.gap + self.buffer
         if offset >= self.gap:
             self.early[offset] = len(contents)
@@ -33,10 +42,10 @@ class Download:
 
     async def link(self, name, is_first, rate=None, stall_after=None, drop_after=None, barrier=None):
         """Returns each link's (useful, duplicate, unconfirmed), or waits until it's canceled."""
-        request = f"get {name} {self.buffer} {self.name}" if is_first else f"join {name} {await self.id}"
+        request = self.first_line(name) if is_first else f"join {name} {await self.id}"
         reader, writer = await asyncio.open_connection("127.0.0.1", PORT)
         writer.write(f"{request}\n".encode())
-        summary, count = {}, 0
+        summary, count, held = {}, 0, None
         try:
             while True:
                 match (await reader.readline()).decode().split():
@@ -58,7 +67,12 @@ class Download:
                         count += 1
                     case ["link", link, "useful", useful, "duplicate", duplicate, "unconfirmed", rest]:
                         summary[link] = (int(useful), int(duplicate), int(rest))
+                    case ["checking", _] if self.held and not self.id.done():
+                        pass
+                    case ["held", size] if not summary:
+                        held = int(size)
                     case ["done"]:
+                        assert held == self.held
                         return summary
                     case other:
                         raise AssertionError(f"{name} was sent {other}")
@@ -217,12 +231,22 @@ def make_files():
     os.symlink("..", "files/to_parent")
 
 
-def main():
-    make_files()
+@contextlib.contextmanager
+def running_server():
     command = [os.environ["PROGRAM"], "--listen", f"127.0.0.1:{PORT}", "--folder", "files"]
     server = subprocess.Popen(command, stdout=subprocess.PIPE)
     try:
         assert server.stdout.readline().startswith(b"listening on ")
+        yield server
+        server.terminate()
+        assert server.wait(10) == 0
+    finally:
+        server.kill()
+
+
+def main():
+    make_files()
+    with running_server():
         for check in [
             unequal_links,
             one_drops_and_one_stalls,
@@ -237,10 +261,6 @@ def main():
             # This is less than the minute after which a stalled link is closed, so it takes a rescue.
             result = asyncio.run(asyncio.wait_for(check(), 55))
             print(f"{check.__name__}: {time.monotonic() - start:.1f} s", result or "")
-        server.terminate()
-        assert server.wait(10) == 0
-    finally:
-        server.kill()
 
 
 if __name__ == "__main__":

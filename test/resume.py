@@ -1,0 +1,153 @@
+#!/usr/bin/env python3
+"""Resumes downloads and checks large files on the built server, with run.py's client."""
+import asyncio
+import os
+import random
+import shutil
+import socket
+import time
+
+from run import MB, PORT, Download, fetch, running_server
+
+GIB = 1 << 30
+DIGEST_OF_5_GIB_OF_ZEROS = "7f06c62352aebd8125b2a1841e2b9e1ffcbed602f381c3dcb3200200e383d1d5"
+
+
+def make_zeros(name, size):
+    with open(f"files/{name}", "wb") as file:
+        file.truncate(size)
+
+
+def connect(request):
+    """Returns the connection as a file, and closing that closes it."""
+    with socket.create_connection(("127.0.0.1", PORT), timeout=30) as link:
+        link.sendall(f"{request}\n".encode())
+        return link.makefile("rb")
+
+
+def start_endless_check(name="endless"):
+    return connect(f"resume dsl 65536 {1024 * GIB} {'0' * 64} {name}")
+
+
+def answer(link):
+    return b"".join(line for line in link if not line.startswith(b"checking "))
+
+
+def seconds_to_get_hello():
+    start = time.monotonic()
+    with connect("get dsl 65536 hello.txt") as link:
+        assert link.readline().startswith(b"download ")
+        assert link.readline() + link.readline() == b"piece 0 6\nhello\n"
+    return time.monotonic() - start
+
+
+def status(server, table, field):
+    with open(f"/proc/{server.pid}/{table}") as lines:
+        return next(int(line.split()[1]) for line in lines if line.startswith(field))
+
+
+async def fetch_half_and_stop(server):
+    download = Download("survey", MB)
+    links = [asyncio.create_task(download.link(name, name == "dsl", rate=8 * MB)) for name in ["dsl", "lte", "sat"]]
+    while download.gap < download.size // 2:
+        assert not any(link.done() for link in links)
+        await asyncio.sleep(0.01)
+    server.terminate()
+    await asyncio.gather(*links, return_exceptions=True)
+    assert server.wait(10) == 0
+    return download.id.result(), download.gap
+
+
+async def finish_without_the_first_link(held):
+    download, barrier = Download("survey", MB, held), asyncio.Barrier(3)
+    first = asyncio.create_task(download.link("dsl", True, drop_after=1, barrier=barrier))
+    lte, sat = await asyncio.gather(*(download.link(name, False, barrier=barrier) for name in ["lte", "sat"]))
+    first.cancel()
+    assert lte == sat and sorted(lte) == ["dsl", "lte", "sat"], (lte, sat)
+    assert download.gap == 40_000_000 == held + sum(counts[0] for counts in lte.values())
+
+
+def a_download_is_resumed_after_a_restart(server):
+    old_id, held = asyncio.run(asyncio.wait_for(fetch_half_and_stop(server), 55))
+    assert held < 40_000_000
+    shutil.copy("files/survey", "files/draft")
+    os.replace("files/draft", "files/survey")
+    with running_server():
+        assert connect(f"join lte {old_id}").read() == b"error no such download\n"
+        asyncio.run(asyncio.wait_for(finish_without_the_first_link(held), 55))
+
+
+def a_large_file_is_checked_in_little_memory(server):
+    size = 5 * GIB
+    make_zeros("zeros", size)
+    seconds_to_get_hello()
+    peak_kib = status(server, "status", "VmHWM")
+    times, counts = [time.monotonic()], []
+    link = connect(f"resume dsl 65536 {size} {DIGEST_OF_5_GIB_OF_ZEROS} zeros")
+    while (words := link.readline().split())[0] == b"checking":
+        times.append(time.monotonic())
+        counts.append(int(words[1]))
+        assert seconds_to_get_hello() < 1
+    assert counts and counts == sorted(counts) and counts[-1] <= size, counts
+    assert times[1] - times[0] >= 1 and 1 <= (times[-1] - times[0]) / len(counts) < 2, times
+    assert (words[0], int(words[2])) == (b"download", size), words
+    assert link.read() == f"held {size}\nlink dsl useful 0 duplicate 0 unconfirmed 0\ndone\n".encode()
+    assert status(server, "status", "VmHWM") - peak_kib < 8 * 1024
+
+
+def an_edit_ends_a_check(_server):
+    make_zeros("edited", 1024 * GIB)
+    link = start_endless_check("edited")
+    assert link.readline().startswith(b"checking ")
+    with open("files/edited", "r+b") as file:
+        file.write(b"x")
+    assert answer(link) == b"error file changed\n"
+
+
+def many_checks_leave_room_for_others_and_stop_when_closed(server):
+    links = [start_endless_check() for _ in range(200)]
+    assert all(link.readline().startswith(b"checking ") for link in links)
+    assert seconds_to_get_hello() < 1
+    asyncio.run(asyncio.wait_for(fetch("small", 1 << 16, dsl={}, lte={}), 30))
+    for link in links:
+        link.close()
+    time.sleep(4)
+    bytes_read = status(server, "io", "rchar")
+    time.sleep(1)
+    assert status(server, "io", "rchar") - bytes_read < 64 << 10
+
+
+def a_shutdown_ends_checks_at_once(server):
+    reported = start_endless_check()
+    assert reported.readline().startswith(b"checking ")
+    new = start_endless_check()
+    time.sleep(0.2)
+    start = time.monotonic()
+    server.terminate()
+    assert answer(reported) == answer(new) == b"error shutting down\n"
+    assert time.monotonic() - start < 1
+    assert server.wait(10) == 0
+
+
+def main():
+    os.mkdir("files")
+    noise = random.Random(1).randbytes(40_000_000)
+    for name, contents in [("hello.txt", b"hello\n"), ("small", noise[:200_001]), ("survey", noise)]:
+        with open(f"files/{name}", "wb") as file:
+            file.write(contents)
+    make_zeros("endless", 1024 * GIB)
+    for check in [
+        a_download_is_resumed_after_a_restart,
+        a_large_file_is_checked_in_little_memory,
+        an_edit_ends_a_check,
+        many_checks_leave_room_for_others_and_stop_when_closed,
+        a_shutdown_ends_checks_at_once,
+    ]:
+        start = time.monotonic()
+        with running_server() as server:
+            check(server)
+        print(f"{check.__name__}: {time.monotonic() - start:.1f} s")
+
+
+if __name__ == "__main__":
+    main()
