@@ -13,32 +13,32 @@ fn prefix_of(bytes: [u8]) -> Prefix {
   Prefix { size: bytes.size, digest: copy sha256.sha256(bytes)[..] }
 }
 
-fn compare_with(contents: [u8], held: Prefix) {
+fn is_match(contents: [u8], held: Prefix) -> Bool {
   io.make_folders("files")
   io.save("files/map", contents)
   file = source.open("files", "map")
   var reader = file.reader()
-  compare(edit reader, held, _ => {})
+  matches(edit reader, held, _ => {})
 }
 
 test "a file matches until one of the held bytes differs, wherever the chunks end" {
   size = each(0, 1, chunk_size - 1, chunk_size, chunk_size + 1, 2 * chunk_size + 1)
   var contents = noise(size + each(0, 1))
   held = prefix_of(contents[..size])
-  expect compare_with(contents, held) succeeds
+  expect is_match(contents, held)
   if contents.size > size { contents[size] ^= 1 }
-  expect compare_with(contents, held) succeeds
+  expect is_match(contents, held)
   if size == 0 { return }
   contents[each(0, size - 1)] ^= 1
-  expect compare_with(contents, held) fails :file_differs
+  expect not is_match(contents, held)
 }
 
 test "a file that's too short differs, even with its own digest" {
   held = Prefix { ..prefix_of("old"), size: each(4, Size.largest()) }
-  expect compare_with("old", held) fails :file_differs
+  expect not is_match("old", held)
 }
 
 test "a disk that fails isn't taken for a file that differs" {
   Disk.read_at.answer_next(:failed(:other))
-  expect compare_with("old", prefix_of("old")) fails :unreadable
+  expect is_match("old", prefix_of("old")) fails :unreadable
 }

@@ -17,6 +17,8 @@ pub type Source {
   pub readonly version: Version,
 }
 
+pub spec fn Source.file_name(self) -> Str { @file.name }
+
 // Fails if the served folder can't be read, so that the operator hears of it at the start.
 pub fn check_folder(folder: Path) { _ = io.Folder.open_to_read(folder) }
 

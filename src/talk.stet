@@ -7,7 +7,7 @@ import server/config
 import server/listener
 import ./check
 import ./link { max_silence }
-import ./protocol { Buffer, LinkName, Prefix, Refusal }
+import ./protocol { Buffer, LinkName, Prefix, Refusal, Request }
 import ./source { Reader, Source }
 import ./state { Origin, Place, Shared }
 
@@ -42,6 +42,15 @@ pub fn handle_connection(edit connection: listener.Connection, folder: Path) {
 }
 
 fn serve_link(edit connection: listener.Connection, folder: Path) {
+  // A download starts just as it was asked for.
+  claim before start(path: path, buffer: buffer, link: link, held: held) {
+    last protocol.parse_request returned request
+      and request == match held {
+        some(prefix) => Request.resume(link, buffer, prefix, path)
+        none => Request.get(link, buffer, path)
+      }
+  }
+
   connection.mark_idle()
   line = connection.read_line(protocol.max_line_size)
   request = protocol.parse_request(line) else fail Refusal.bad_request
@@ -76,6 +85,22 @@ fn start(
       }
   }
 
+  // A resume only goes ahead once that version of the file has matched what the client holds.
+  claim before state.State.start(origin: origin) {
+    if held is some(prefix) {
+      any check.matches(reader, checked) returned true {
+        checked == prefix and reader.source.version == origin.version
+      }
+    }
+  }
+
+  // The rest is then read by the very reader that made the check.
+  claim before send_pieces(reader: reader) {
+    if held is not none {
+      any check.matches(checked) returned true { identical(checked, reader) }
+    }
+  }
+
   if not config.has_memory_for_growth() { fail Refusal.full }
   file = source.open(folder, path)
   var reader = file.reader()
@@ -94,7 +119,7 @@ fn start(
 // isn't marked as idle, so that a shutdown can't cancel it partway through a line.
 fn check_held(edit connection: listener.Connection, edit reader: Reader, held: Prefix) {
   var reported_at = Clock.monotonic()
-  check.compare(edit reader, held, checked => {
+  is_match = check.matches(edit reader, held, checked => {
     if tasks.sleep(0s) is not :woke { fail listener.EndReason.aborted }
     if listener.is_draining() { fail Refusal.shutting_down }
     if Clock.monotonic() - reported_at < progress_interval { return }
@@ -106,6 +131,8 @@ fn check_held(edit connection: listener.Connection, edit reader: Reader, held: P
     connection.send(protocol.progress(checked))
     connection.flush()
   })
+
+  if not is_match { fail Refusal.file_differs }
 }
 
 // Each link opens the file for itself, so that none depends on another staying connected.
