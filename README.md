@@ -1,6 +1,6 @@
 # One Download, Several Links
 
-A TCP server that stripes one file across a caller's fast and slow connections. It measures each link, gives every piece to the one that should deliver it soonest, and sends a stalled link's pieces again when they hold up the rest. A summary shows what each link contributed.
+A TCP server that stripes one file across a caller's fast and slow connections. It measures each link, gives every piece to the one that should deliver it soonest, and sends a stalled link's pieces again when they hold up the rest. A summary shows what each link contributed. A download that's cut off can be resumed from what the client already holds.
 
 ## Running it
 
@@ -21,6 +21,46 @@ That prints this, with a different id:
     link dsl useful 6 duplicate 0 unconfirmed 0
     done
 
+## Resuming and checking
+
+To resume, send the size and the SHA-256 of what you hold. If a client left holes in its copy, cut that at the first one. This bash function resumes a copy over one link, on which pieces arrive in order:
+
+    resume() {  # resume COPY PATH
+      exec 3<>/dev/tcp/127.0.0.1/9000
+      echo "resume dsl 65536 $(wc -c <"$1") $(sha256sum <"$1" | cut -c1-64) $2" >&3
+      while read -r word first rest <&3; do
+        echo $word $first $rest
+        if [ "$word" = piece ]; then head -c "$rest" <&3 >>"$1" && echo "got $first" >&3; fi
+      done
+      exec 3<&-
+    }
+
+With the server running as above, make a partial copy and resume it:
+
+    printf hel > tmp/hello.copy
+    resume tmp/hello.copy hello.txt
+
+That completes the copy, and prints:
+
+    download 0d4e7b1a52c94f36a8e1c7d09b3f5a62 6
+    piece 3 3
+    held 3
+    link dsl useful 3 duplicate 0 unconfirmed 0
+    done
+
+To check a finished file, resume it again:
+
+    resume tmp/hello.copy hello.txt
+
+It's the same as the server's if all of its size is held, with no pieces:
+
+    download 9b27e0c4d1f84a5386c2f7a10e5d3b48 6
+    held 6
+    link dsl useful 0 duplicate 0 unconfirmed 0
+    done
+
+A copy that isn't the start of the server's file gets `error file differs`, and has to be fetched again from byte 0.
+
 ## The protocol
 
 The client opens one connection on each of its links. Lines end in LF, and numbers are decimal counts of bytes. test/run.py has a whole client.
@@ -28,19 +68,24 @@ The client opens one connection on each of its links. Lines end in LF, and numbe
 | From | Line | Meaning |
 |-|-|-|
 | client | `get LINK BUFFER PATH` | The first line on the first link. BUFFER is how much the client can hold, counted from the first byte that it's missing |
+| client | `resume LINK BUFFER HAVE DIGEST PATH` | In place of `get`, when the client holds the file's first HAVE bytes. DIGEST is their SHA-256, as 64 hex digits in either case |
 | client | `join LINK ID` | The first line on each other link, at any time during the download |
-| server | `download ID SIZE` | The answer to either |
-| server | `piece OFFSET LENGTH` | That many bytes of the file follow |
+| server | `checking N` | Sent about once a second, after the first, while a resume is compared with the file. N bytes have been checked |
+| server | `download ID SIZE` | The answer to any of those first lines. SIZE is the whole file's |
+| server | `piece OFFSET LENGTH` | That many bytes of the file follow. OFFSET counts from the file's start, and a resume's pieces begin at HAVE |
 | client | `got OFFSET` | Confirms a whole piece. Confirm every piece, even a duplicate, in order and on the link that brought it |
+| server | `held HAVE` | Begins the summary of a resumed download, on every link |
 | server | `link LINK useful N duplicate N unconfirmed N` | One line of the summary, which every open link gets once the whole file is confirmed |
 | server | `done` | Ends the summary and the connection |
 | server | `error REASON` | Ends this connection. The download goes on over any others |
 
 LINK is the client's name for the link: 1 to 64 letters, digits or `-_.:`. To reconnect, join with the same name, which replaces the old connection and keeps its credit. Discard a piece that a closed connection cuts short.
 
-A link's bytes are *useful* if it was the first to confirm them, *duplicate* if it confirmed them later, and *unconfirmed* if they were sent on it but hadn't been confirmed there by the end.
+A link's bytes are *useful* if it was the first to confirm them, *duplicate* if it confirmed them later, and *unconfirmed* if they were sent on it but hadn't been confirmed there by the end. Held bytes are credited to no link, so they and the useful bytes add up to SIZE.
 
-REASON is `bad request`, `bad confirmation`, `no such file`, `no such download`, `too many links`, `replaced`, `file changed`, `can't read file`, `timed out`, `server full` or `shutting down`.
+A resume goes ahead if the file's first HAVE bytes, as they are now, have that digest. Contents alone decide, so it works after a restart, and on a file that's been touched, republished or added to. It starts a new download with a new id. Keep both directions of the connection open during the check, since closing either ends it.
+
+REASON is `bad request`, `bad confirmation`, `no such file`, `no such download`, `too many links`, `replaced`, `file changed`, `file differs`, `can't read file`, `timed out`, `server full` or `shutting down`.
 
 To use every link fully, make BUFFER more than the links' combined speed times the longest round trip. With less, a slow link is given little, since it would hold up the others.
 
@@ -49,8 +94,13 @@ To use every link fully, make BUFFER more than the links' combined speed times t
 These hold for any order of joins, losses and confirmations. A proof is about the calls that return, and the code isn't proved free of panics.
 
 **The buffer**
-- Every range that's handed out ends within BUFFER bytes of the first unconfirmed byte. A download keeps the BUFFER that it started with.
+- Every range that's handed out ends within BUFFER bytes of the first byte that's neither held nor confirmed, and has no held byte. A download keeps the BUFFER and HAVE that it started with.
 - The sending loop only writes the range that it last took, as a header and the bytes that it read for it. It writes no more pieces than it takes, and none after a write has failed.
+
+**Resuming**
+- A resume only starts a download once its check has matched the HAVE and DIGEST that were parsed from its line. The download is of the version that was checked, and its first link reads on from the same open file. Other links need that version to join.
+- If the file's contents stay the same throughout, a check that finishes matches exactly when the file has HAVE bytes and their SHA-256 is DIGEST. Noticing that they didn't stay the same is described under "Files and ids", with its limits below.
+- Starting a download changes none with another id.
 
 **Losing a link**
 - A piece only counts as delivered when a link that carries it confirms it, and the download is complete exactly when every piece is.
@@ -62,7 +112,7 @@ These hold for any order of joins, losses and confirmations. A proof is about th
 **Credit**
 - A piece is credited to the first link that confirms it, and a later copy only adds to its link's duplicates. No other change to a download's record alters a credit.
 - A connection's pieces count as sent on its own link, and its confirmations change no other link's credit. One that's lost or replaced earns nothing more.
-- The summary that a connection is handed has those counts for every link, and its useful bytes add up to the file's size.
+- The summary that a connection is handed has those counts for every link, and its held and useful bytes add up to the file's size. It has a held count exactly when the download was resumed.
 - A link's useful, duplicate and unconfirmed bytes add up to all that was handed to its connections, through any reconnects. None of them is negative.
 
 **Scheduling.** These take the server's predicted arrival times as given, and also its rules for how many pieces a link may hold and when it's due to be measured.
@@ -79,10 +129,11 @@ These hold for any order of joins, losses and confirmations. A proof is about th
 ## What's checked at run time
 
 - `io.Folder` checks at each open that the path stays inside the folder, and follows no symbolic link.
-- Versions are told apart by the file's size and times, and not by its contents. That misses an edit that leaves the times alone: one within a tick of the disk's clock after the last change, a write that was under way when the file was opened, or one through a memory mapping. It also misses one that keeps the size and puts the modification time back, if the file loses its name too (see the open questions in NOTES.md).
+- Versions are told apart by the file's size and times, and not by its contents. That misses an edit that leaves the times alone: one within a tick of the disk's clock after the last change, a write that was under way when the file was opened, or one through a memory mapping. It also misses one that keeps the size and puts the modification time back, if the file loses its name too. Such an edit can also slip past a resume's check. A download that misses one ends in `done` with a mixed file, and checking the finished file reveals that.
 
 ## What's only tested
 
 - Measuring links and predicting arrivals, and so that a download does finish, and how fast. These run against modeled links that stall, pause and close (src/schedule.tests), and against generated joins, losses and reconnects (src/state.tests). No real slow link has been tried.
 - Telling a rename of the file from an edit, or from a move of its folder, on a fake disk (src/source.tests) and a real one (test/run.py).
+- A check's `checking` lines, that it leaves room for other callers, that it stops on a close or a shutdown, and its memory. These run on a slow fake disk (src/talk.tests) and a real one (test/resume.py, up to 5 GiB, and 200 checks at once). That script also runs the commands under "Resuming and checking".
 - The rest of what's between the server's state and the network: reading and wording lines, matching each connection to its download, link and open file, noticing a lost or silent link, waking a link that has something to send, getting the last line to a slow link, and answering new callers under load. These run on a simulated network (src/main.tests, and src/talk.tests for slow readers) and on real sockets (test/run.py, up to 1 GiB over 32 links).

@@ -3,8 +3,11 @@
 import asyncio
 import os
 import random
+import re
 import shutil
 import socket
+import subprocess
+import textwrap
 import time
 
 from run import MB, PORT, Download, fetch, running_server
@@ -129,6 +132,20 @@ def a_shutdown_ends_checks_at_once(server):
     assert server.wait(10) == 0
 
 
+def the_readme_runs_as_shown(_server):
+    with open(os.path.join(os.path.dirname(__file__), "../README.md")) as readme:
+        section = readme.read().split("## Resuming and checking")[1].split("\n## ")[0]
+    function, *examples = map(textwrap.dedent, re.findall(r"(?m)(?:^    .*\n)+", section))
+    assert len(examples) == 4
+    os.mkdir("tmp")
+    for commands, shown in zip(examples[::2], examples[1::2]):
+        script = function.replace("/9000", f"/{PORT}") + commands
+        printed = subprocess.check_output(["bash", "-c", script], text=True, timeout=30)
+        assert re.sub("[0-9a-f]{32}", "ID", printed) == re.sub("[0-9a-f]{32}", "ID", shown), printed
+        with open("tmp/hello.copy") as copy:
+            assert copy.read() == "hello\n"
+
+
 def main():
     os.mkdir("files")
     noise = random.Random(1).randbytes(40_000_000)
@@ -142,6 +159,7 @@ def main():
         an_edit_ends_a_check,
         many_checks_leave_room_for_others_and_stop_when_closed,
         a_shutdown_ends_checks_at_once,
+        the_readme_runs_as_shown,
     ]:
         start = time.monotonic()
         with running_server() as server:
