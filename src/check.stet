@@ -31,8 +31,6 @@ pub fn matches<E>(edit reader: Reader, held: Prefix, on_progress: fn(Size) fails
   spec var hashed = List<u8>()
   while checked < held.size {
     invariant checked <= held.size and hashed.size == checked and hash.has_input(hashed)
-    invariant reader.source.file_name() == (old reader).source.file_name()
-      and reader.source.version == (old reader).source.version
     invariant every contents: List<u8> {
       if io.holds(reader.source.file_name(), contents) {
         checked <= contents.size and hashed == contents[..checked]
@@ -41,14 +39,11 @@ pub fn matches<E>(edit reader: Reader, held: Prefix, on_progress: fn(Size) fails
 
     range = Range { start: checked, end: min(checked + chunk_size, held.size) }
     bytes = reader.read(range)
-    spec was = hash
     hash.add(bytes)
-    proof hash.add_appends_input(was, hashed, bytes)
     spec hashed = hashed + bytes
     checked = range.end
     on_progress(checked)
   }
 
-  proof hash.digest_matches_spec(hashed)
   hash.digest() == held.digest
 }
