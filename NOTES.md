@@ -1,10 +1,10 @@
 # Notes
 
 ## Open questions
-None.
+- Should a buffer be allowed to go below one piece? The ticket lets it be smaller, but keeps the pieces' size, so a piece that no longer fits would break rule 1 if it were sent, and rule 2 if it weren't. For now that change gets `error bad buffer`. Allowing it would mean cutting the pieces again.
 
 ## Rules that must always hold
-1. I'm never sent more ahead of a gap than my buffer holds.
+1. I'm never sent more ahead of a gap than my buffer holds. Once the server has heard a change, it starts on no piece that the new buffer has no room for.
 2. If I lose a link, or one stalls, I still get the whole file as long as another survives.
 3. Each byte of the file is either held or credited to exactly one of my links, and duplicates are counted separately.
 4. Each range goes to the link that's expected to deliver it soonest, and is only duplicated when its link holds up the rest.
@@ -12,16 +12,23 @@ None.
 6. Nobody can read a file outside the served folder, or join my download without its id.
 7. A resume only goes ahead if what I hold is the start of the very version that I'm then sent.
 8. I'm never sent a byte that I said I hold.
+9. Changing my buffer affects nobody else's download.
+10. If I never send `buffer`, I get exactly the lines that I got before there was such a line, and no slower.
 
 ## Other rules
 - There's no sign-in or encryption. Anyone who can reach the port may fetch or check any file in the served folder.
 - A download is forgotten with its last link. Resuming is the way back, and starts a new download that affects no other.
 - A rename doesn't end a download, and a file that's open for writing is served. So rules 5 and 7 miss the edits that README.md lists.
-- The piece at the gap counts against the buffer too. A piece is a 32nd of the buffer, from 1 to 16 KiB, and never more than the buffer. Pieces are cut from the first byte that the client doesn't hold. The window is as many pieces as fit in the buffer, up to 1,024 (16 MiB).
+- The piece at the gap counts against the buffer too. A piece is a 32nd of the buffer that the download began with, from 1 to 16 KiB, and never more than that buffer. Pieces are cut from the first byte that the client doesn't hold. The window is as many pieces as fit in the current buffer, up to 1,024 (16 MiB at most).
+- A new buffer has to hold the first piece that's still missing. That's a full piece, unless only the file's last is left.
+- After a change to a smaller buffer, pieces that were already sent still have to be confirmed, and are credited as usual. Those that were only planned wait until there's room.
+- New room is scheduled at once, by the usual rules. So a link that has all that it may hold, or is emptying to be measured, takes no more until it confirms.
+- A `buffer` line is one whose first word is `buffer`. If it's malformed, too long or has an N over 63 bits, it gets `bad buffer`. Its answer leaves out any leading zeros.
+- Each change that's accepted is answered on its own connection, before the summary or an error. A link that's owed 1,024 answers isn't read until it takes some, so its confirmations wait too.
 - Arrival is measured by when the server hears the confirmation, so that also decides which of two copies gets the credit.
 - The one exception to rule 4: a link that's new, or has been given nothing for 10 s, gets the least urgent piece, so that it can be measured. A busy link empties once every 10 s, to have its round trip measured again.
 - A link holds up the rest when it carries the gap and nothing else can be sent. It's rescued if its piece should take over twice as long as on another link plus 200 ms, or is 5 s late while another link is idle. All its pieces are then offered to the others, and it's given no more until it confirms one.
-- A link that has a piece to confirm, and confirms nothing for 60 s, is closed.
+- A link that has a piece to confirm, and confirms nothing for 60 s, is closed, however many `buffer` lines it sends.
 - The summary, or an error, follows the pieces that are already on their way down a link. The server waits at least 4 minutes for those while the link confirms one each minute, and a link that needs longer may be reset.
 - A piece counts as sent, and so as unconfirmed, once its connection starts on it, even if it's then cut short or can't be read.
 - A download has at most 32 link names. A finished one can't be joined, so a small file's later links may get `no such download`.
