@@ -36,6 +36,7 @@ pub type Download { pub readonly ledger: Ledger, pub readonly links: List<Link> 
       }
       and every index: Size { @credit_of(index) == (old self).credit_of(index) }
   }
+  claim every method { @ledger.buffer == old @ledger.buffer }
   // Only sending changes what a link has been sent, so that's kept through a loss or a reconnect.
   claim every method except [take_range] {
     every index: Size { @bytes_sent_on(index) == (old self).bytes_sent_on(index) }
@@ -62,16 +63,16 @@ spec fn bytes_in(layout: Layout, flights: [Flight]) -> Int {
 }
 
 spec fn fits(ledger: Ledger, piece: Int) -> Bool {
-  piece < ledger.layout.piece_count and piece < ledger.gap + ledger.layout.window
+  piece < ledger.layout.piece_count and piece < ledger.gap + ledger.window()
 }
 
 pub fn Download.new(file_size: Size, buffer: Buffer, held: Size = 0) -> Download {
   require held <= file_size
-  claim result.ledger.layout.file_size == file_size and result.ledger.layout.buffer == buffer
+  claim result.ledger.layout.file_size == file_size and result.ledger.buffer == buffer
   claim result.ledger.layout.held == held
   claim every piece: Size { not result.ledger.is_confirmed(piece) }
 
-  Download { ledger: Ledger(Layout(file_size, buffer, held)) }
+  Download { ledger: Ledger(file_size, buffer, held) }
 }
 
 // A name that's already here takes over from its old connection, since a client usually notices a
@@ -318,7 +319,7 @@ pub fn Download.take_range(edit self, index: Size) -> Range? {
   // the client hasn't confirmed.
   claim if result is some(range) {
     range.start >= @ledger.layout.held
-      and range.end <= @ledger.layout.start(@ledger.gap) + @ledger.layout.buffer
+      and range.end <= @ledger.layout.start(@ledger.gap) + @ledger.buffer
   }
 
   claim (result is not none) == (old @links)[index].has_unsent()

@@ -7,9 +7,6 @@ const pieces_per_buffer = 32
 const small_piece_size = 1 << 10
 const max_piece_size = 16 << 10
 
-// This bounds the server's work and memory for a download, however large its buffer is.
-const max_window = 1024
-
 pub data Range { start: Size, end: Size } where start <= end
 
 pub fn Range.size(self) -> Size { @end - @start }
@@ -18,29 +15,18 @@ pub type Layout {
   pub readonly file_size: Size,
   // How many bytes the client already had, from the file's start.
   pub readonly held: Size,
-  pub readonly buffer: Buffer,
   pub readonly piece_size: Int where 1 <= it <= max_piece_size,
   pub readonly piece_count: Size,
-  // How many pieces may be out at once, counted from the first that's missing.
-  pub readonly window: Int where 1 <= it <= max_window,
 }
-  claim @window * @piece_size <= @buffer
   claim @held <= @file_size
   claim (@piece_count - 1) * @piece_size < @file_size - @held <= @piece_count * @piece_size
 
 pub fn Layout.new(file_size: Size, buffer: Buffer, held: Size = 0) -> Layout {
   require held <= file_size
-  claim result.file_size == file_size and result.buffer == buffer and result.held == held
+  claim result.file_size == file_size and result.held == held and result.piece_size <= buffer
 
   piece_size = min((buffer / pieces_per_buffer).clamp(small_piece_size, max_piece_size), buffer)
-  Layout {
-    file_size,
-    held,
-    buffer,
-    piece_size,
-    piece_count: (file_size - held).ceil_div(piece_size),
-    window: min(buffer / piece_size, max_window),
-  }
+  Layout { file_size, held, piece_size, piece_count: (file_size - held).ceil_div(piece_size) }
 }
 
 // Where a piece starts. After the last piece, that's the end of the file.

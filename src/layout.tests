@@ -1,14 +1,3 @@
-fn shape(buffer: Buffer) -> (Int, Int) {
-  layout = Layout(1 << 40, buffer)
-  (layout.piece_size, layout.window)
-}
-
-expect shape(1) == (1, 1)
-expect shape(4000) == (1024, 3)
-expect shape(64 << 10) == (2048, 32)
-expect shape(1 << 20) == (16_384, 64)
-expect shape(Int.max_value()) == (16_384, 1024)
-
 expect Layout(0, 10).piece_count == 0
 expect Layout(20, 10).piece_count == 2
 expect Layout(26, 10).range(2) == Range { start: 20, end: 26 }
@@ -19,7 +8,6 @@ test "pieces are cut from the first byte that isn't held, in the usual size" {
     layout.piece_count,
     piece => (layout.start(piece), layout.range(piece).size()),
   ) == [(5001, 1024), (6025, 1024), (7049, 1024), (8073, 1024), (9097, 903)]
-  expect layout.window == 2
 }
 
 expect Layout(26, 10, held: 26).piece_count == 0

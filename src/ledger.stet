@@ -1,5 +1,9 @@
-// Which pieces the client has confirmed, and which link gets the credit for them.
+// Which pieces the client has confirmed or has room for, and which link gets the credit for them.
 import ./layout { Layout }
+import ./protocol { Buffer }
+
+// This bounds the server's work and memory for a download, however large its buffer is.
+const max_window = 1024
 
 // The bytes that the client has confirmed on one link.
 pub data Credit {
@@ -9,6 +13,7 @@ pub data Credit {
 
 pub type Ledger {
   pub readonly layout: Layout,
+  pub readonly buffer: Buffer,
   // The first piece that hasn't been confirmed.
   pub readonly gap: Size = 0,
   // The size of each confirmed piece beyond the gap.
@@ -16,6 +21,8 @@ pub type Ledger {
   pub readonly credits: List<Credit> = [],
 }
   claim @gap <= @layout.piece_count and are_pieces_from(@layout, @gap + 1, @early)
+  // The client always has room for the piece that it's waiting for.
+  claim size_of(@layout, @gap) <= @buffer
   // The held bytes and the links' useful ones add up to exactly the bytes that the client has.
   claim @layout.held + @credits.sum(credit => credit.useful)
     == @layout.start(@gap) + @early.values().sum()
@@ -30,7 +37,11 @@ spec fn are_pieces_from(layout: Layout, first: Int, sizes: Map<Size, Size>) -> B
   }
 }
 
-pub fn Ledger.new(layout: Layout) -> Ledger { Ledger { layout } }
+pub fn Ledger.new(file_size: Size, buffer: Buffer, held: Size = 0) -> Ledger {
+  require held <= file_size
+
+  Ledger { layout: Layout(file_size, buffer, held), buffer }
+}
 
 pub fn Ledger.add_link(edit self) { @credits.push(Credit {}) }
 
@@ -46,14 +57,18 @@ pub fn Ledger.is_complete(self) -> Bool {
   @gap == @layout.piece_count
 }
 
+// How many pieces may be out at once, counted from the gap. The file's last piece may be short, so
+// it can fit where a full one wouldn't.
+pub fn Ledger.window(self) -> Size { (@buffer / @layout.piece_size).clamp(1, max_window) }
+
 // The first piece that can't be sent yet, because the client has no room for it.
 pub fn Ledger.window_end(self) -> Size {
-  claim @layout.start(result) - @layout.start(@gap) <= @layout.buffer
+  claim @layout.start(result) - @layout.start(@gap) <= @buffer
 
   // There's always room for the piece that the client is waiting for.
   claim @is_complete() or result > @gap
 
-  min(@gap + @layout.window, @layout.piece_count)
+  min(@gap + @window(), @layout.piece_count)
 }
 
 pub fn Ledger.confirm(edit self, link: Size, piece: Size) {
@@ -63,7 +78,8 @@ pub fn Ledger.confirm(edit self, link: Size, piece: Size) {
     @is_confirmed(other) == (other == piece or (old self).is_confirmed(other))
   }
 
-  claim @layout == old @layout and @gap >= old @gap and @credits.size == old @credits.size
+  claim @layout == old @layout and @buffer == old @buffer
+  claim @gap >= old @gap and @credits.size == old @credits.size
 
   // The first link to confirm a piece gets the credit, and any later copy is a duplicate.
   claim @credits[link].useful - (old @credits)[link].useful

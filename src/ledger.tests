@@ -1,9 +1,22 @@
 type LinkNumber = Int where 0 <= it < 2
 type PieceNumber = Int where 0 <= it < 5
 
+fn shape(buffer: Buffer) -> (Int, Int) {
+  ledger = Ledger(1 << 40, buffer)
+  (ledger.layout.piece_size, ledger.window())
+}
+
+expect shape(1) == (1, 1)
+expect shape(4000) == (1024, 3)
+expect shape(64 << 10) == (2048, 32)
+expect shape(1 << 20) == (16_384, 64)
+expect shape(Int.max_value()) == (16_384, 1024)
+
+expect Ledger(10_000, 2048, held: 5001).window() == 2
+
 // Four pieces of 1,024 bytes and one of 4, with room for three.
 fn two_links() -> Ledger {
-  var ledger = Ledger(Layout(4100, 4000))
+  var ledger = Ledger(4100, 4000)
   ledger.add_link()
   ledger.add_link()
   ledger

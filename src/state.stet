@@ -44,6 +44,7 @@ pub type State { entries: Table<Text, Entry> = Table() }
         (old @entries).get(id) is some(was)
           and entry.origin == was.origin
           and entry.download.ledger.layout == was.download.ledger.layout
+          and entry.download.ledger.buffer == was.download.ledger.buffer
       }
     }
   }
@@ -80,7 +81,7 @@ pub fn State.start(
     result.id == id
       and @entries.get(id) is some(entry)
       and entry.origin == origin
-      and entry.download.ledger.layout.buffer == buffer
+      and entry.download.ledger.buffer == buffer
       and entry.download.ledger.layout.file_size == origin.version.size
   }
 
@@ -168,7 +169,7 @@ pub fn State.take_range(edit self, place: Place) -> Range? {
       and range.start >= (entry.origin.held else 0)
       and range.end
         <= entry.download.ledger.layout.start(entry.download.ledger.gap)
-          + entry.download.ledger.layout.buffer
+          + entry.download.ledger.buffer
   }
 
   // It counts as sent on this connection's link, and on no other.
