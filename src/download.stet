@@ -12,13 +12,18 @@ pub data Seat { link: Size, connection: Size }
 
 pub type Download { pub readonly ledger: Ledger, pub readonly links: List<Link> = [] }
   claim @links.size == @ledger.credits.size
-  // No link ever holds a piece that the client has no room for.
+  // No link is ever about to send a piece that the client has no room for. One that's already sent
+  // may be beyond a buffer that has shrunk since.
   claim every link in @links {
-    every flight in link.flights { fits(@ledger, flight.piece) }
+    every at, flight in link.flights {
+      flight.piece < @ledger.layout.piece_count
+        and (at < link.sent_flights or fits(@ledger, flight.piece))
+    }
   }
-  // A stalled link always has a piece whose confirmation would bring it back.
+  // A stalled link always has a piece whose confirmation would bring it back, and that fits in any
+  // buffer.
   claim every link in @links {
-    if link.status is :stalled { not link.flights.is_empty() }
+    if link.status is :stalled { link.flights.any(flight => flight.piece <= @ledger.gap) }
   }
   // A link is never credited with more than it was sent, so the summary has no negative count.
   claim every index, link in @links {
@@ -36,7 +41,7 @@ pub type Download { pub readonly ledger: Ledger, pub readonly links: List<Link> 
       }
       and every index: Size { @credit_of(index) == (old self).credit_of(index) }
   }
-  claim every method { @ledger.buffer == old @ledger.buffer }
+  claim every method except [set_buffer] { @ledger.buffer == old @ledger.buffer }
   // Only sending changes what a link has been sent, so that's kept through a loss or a reconnect.
   claim every method except [take_range] {
     every index: Size { @bytes_sent_on(index) == (old self).bytes_sent_on(index) }
@@ -118,6 +123,27 @@ pub fn Download.lose(edit self, index: Size) {
   link.sent_flights = 0
 }
 
+pub fn Download.set_buffer(edit self, buffer: Buffer) fails Refusal {
+  claim if fails { identical(self, old self) } else { @ledger.buffer == buffer }
+
+  // It's only refused if a piece that may still have to be sent wouldn't fit.
+  claim succeeds == every piece: Size {
+    piece < @ledger.gap or size_of(@ledger.layout, piece) <= buffer
+  }
+
+  // What has been sent can still be confirmed, and no link is lost or brought back.
+  claim @links.size == old @links.size and every index, was in old @links {
+    link = @links[index]
+    link.flights[..link.sent_flights] == was.flights[..was.sent_flights]
+      and (link.connection, link.status, link.confirmed_at)
+        == (was.connection, was.status, was.confirmed_at)
+  }
+
+  @ledger.set_buffer(buffer)
+  end = @ledger.window_end()
+  for edit link in @links { link.withdraw_from(end) }
+}
+
 pub fn Download.is_deserted(self) -> Bool { @links.all(link => link.status is :lost) }
 
 spec fn is_on_its_way(links: [Link], piece: Int) -> Bool {
@@ -141,7 +167,7 @@ fn on_their_way(links: [Link], first: Size, end: Size) -> List<Bool> {
             or any each in link.flights[..at] { each.piece == piece })
       }
 
-      if flight.piece >= first { marks[flight.piece - first] = true }
+      if first <= flight.piece < end { marks[flight.piece - first] = true }
     }
   }
 
@@ -243,8 +269,8 @@ spec fn gives_no_copies(ledger: Ledger, before: [Link], after: [Link]) -> Bool {
   }
 }
 
-// Hands out what can be sent now. Call it after a join, a loss or a confirmation, and when a link's
-// patience runs out.
+// Hands out what can be sent now. Call it after a join, a loss, a confirmation or a change of
+// buffer, and when a link's patience runs out.
 pub fn Download.dispatch(edit self, now: MonotonicTime) {
   claim identical(@ledger, old @ledger)
 

@@ -97,3 +97,53 @@ test "a download takes 32 names, and those can still reconnect" {
   expect download.join("another") fails :too_many_links
   expect download.join("link31") == Seat { link: 31, connection: 1 }
 }
+
+test "a larger buffer makes room for more pieces of the same size, up to 1,024" {
+  var download = Download(1 << 30, 1024)
+  _ = download.join("dsl")
+  download.dispatch(Clock.monotonic())
+  download.set_buffer(Int.max_value())
+  _ = download.join("lte")
+  download.drain(1)
+  expect download.ledger.gap == 0
+  expect download.send_all(0).size * 1024 + download.summary()[1].useful == 1024 * 1024
+}
+
+test "a smaller buffer takes back the pieces that aren't sent yet, until there's room" {
+  var download = with_links(["dsl", "lte"])
+  download.set_buffer(1024)
+  download.dispatch(Clock.monotonic())
+  expect download.send_all(0) == [0] and download.send_all(1) == []
+  download.set_buffer(4096)
+  download.dispatch(Clock.monotonic())
+  expect (download.send_all(0) + download.send_all(1)).sorted() == [1024, 2048, 3072]
+}
+
+test "pieces that were sent beyond a smaller buffer are credited, and aren't sent again" {
+  var download = with_links(["dsl", "lte"])
+  sent = [download.send_all(0), download.send_all(1)]
+  download.set_buffer(1024)
+  for link in [1, 0] {
+    for offset in sent[link] {
+      download.dispatch(Clock.monotonic())
+      expect download.send_all(0) == [] and download.send_all(1) == []
+      download.confirm(link, offset, Clock.monotonic())
+    }
+  }
+
+  expect download.summary().map(each => (each.useful, each.unconfirmed)) == [(2048, 0), (2048, 0)]
+}
+
+test "a buffer has to hold the first missing piece, which may be the file's short last one" {
+  var download = Download(1030, 1024)
+  _ = download.join("dsl")
+  download.dispatch(Clock.monotonic())
+  expect download.send_all(0) == [0]
+  expect download.set_buffer(1023) fails :bad_buffer
+  download.confirm(0, 0, Clock.monotonic())
+  expect download.set_buffer(5) fails :bad_buffer
+  expect download.ledger.buffer == 1024
+  download.set_buffer(6)
+  download.drain(0)
+  expect download.ledger.is_complete()
+}

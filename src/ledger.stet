@@ -1,6 +1,6 @@
 // Which pieces the client has confirmed or has room for, and which link gets the credit for them.
 import ./layout { Layout }
-import ./protocol { Buffer }
+import ./protocol { Buffer, Refusal }
 
 // This bounds the server's work and memory for a download, however large its buffer is.
 const max_window = 1024
@@ -69,6 +69,19 @@ pub fn Ledger.window_end(self) -> Size {
   claim @is_complete() or result > @gap
 
   min(@gap + @window(), @layout.piece_count)
+}
+
+// Pieces keep their size, so a buffer that can't hold the next one would stop the download.
+pub fn Ledger.set_buffer(edit self, buffer: Buffer) fails Refusal {
+  claim succeeds == every piece: Size { piece < @gap or size_of(@layout, piece) <= buffer }
+  claim if fails {
+    identical(self, old self)
+  } else {
+    identical(self, Ledger { ..old self, buffer })
+  }
+
+  if not @is_complete() and buffer < @layout.range(@gap).size() { fail Refusal.bad_buffer }
+  @buffer = buffer
 }
 
 pub fn Ledger.confirm(edit self, link: Size, piece: Size) {

@@ -76,6 +76,12 @@ pub fn Link.give(edit self, piece: Size, now: MonotonicTime) {
   @flights.push(Flight { piece, given_at: now })
 }
 
+// Takes back the pieces from `first` on, unless the connection has started on them.
+pub fn Link.withdraw_from(edit self, first: Size) {
+  unsent = @flights.split_off(@sent_flights)
+  @flights.append(unsent.filter(flight => flight.piece < first))
+}
+
 // Removes the oldest flight, which the client has just confirmed, and returns its piece.
 pub fn Link.land(edit self, now: MonotonicTime) -> Size {
   claim result == (old @flights)[0].piece and @flights == (old @flights)[1..]

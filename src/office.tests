@@ -15,6 +15,9 @@ pub data Line {
   closes_at: Duration = forever,
 }
 
+// The client changes its buffer, and the server hears of it at this time.
+pub data Change { at: Duration, buffer: Buffer }
+
 pub data Outcome { elapsed: Duration, summary: List<Contribution> }
 
 // The bytes that were sent more than once.
@@ -52,6 +55,8 @@ fn Wire.next_event(self) -> Duration {
 data Office {
   download: Download,
   wires: List<Wire>,
+  buffer: Buffer,
+  changes: List<Change>,  // those still to come, soonest first
   start: MonotonicTime,
   now: Duration = 0s,
   first_missing: Int = 0,
@@ -93,15 +98,30 @@ fn Office.advance(edit self) {
     }
   }
 
+  if @changes.first() is some(change) and change.at <= next {
+    @now = change.at
+    @buffer = change.buffer
+    _ = @changes.remove(0)
+    return @download.set_buffer(@buffer)
+  }
+
   @now = next
   if next == event_at { @take_event(index) }
 }
 
 // Fails the test if a rule is broken, or if the download hasn't finished in an hour.
-pub fn run(file_size: Size, buffer: Buffer, lines: [Line], held: Size = 0) -> Outcome {
+pub fn run(
+  file_size: Size,
+  buffer: Buffer,
+  lines: [Line],
+  held: Size = 0,
+  changes: [Change] = [],
+) -> Outcome {
   var office = Office {
     download: Download(file_size, buffer, held),
     wires: lines.map(line => Wire { line }),
+    buffer,
+    changes: changes.sorted_by(change => change.at),
     start: Clock.monotonic(),
     first_missing: held,
   }
@@ -112,7 +132,7 @@ pub fn run(file_size: Size, buffer: Buffer, lines: [Line], held: Size = 0) -> Ou
       link = wire.link else continue
       while office.download.take_range(link) is some(range) {
         expect range.start >= held
-        expect range.end - office.first_missing <= buffer and not wire.is_closed
+        expect range.end - office.first_missing <= office.buffer and not wire.is_closed
         wire.send(range, office.now)
       }
     }

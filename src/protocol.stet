@@ -36,6 +36,7 @@ pub data Summary { held: Size?, contributions: List<Contribution> }
 pub table Refusal  | reason: Str {
   bad_request      | "bad request"
   bad_confirmation | "bad confirmation"
+  bad_buffer       | "bad buffer"
   too_many_links   | "too many links"
   replaced         | "replaced"
   no_such_download | "no such download"

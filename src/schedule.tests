@@ -1,4 +1,4 @@
-import ./office { Line }
+import ./office { Change, Line }
 
 const megabyte = 1_000_000
 
@@ -20,6 +20,19 @@ test "three links add up, and each carries its share" {
   for index, line in lines {
     expect (outcome.summary[index].useful - line.bytes_per_second * 60).abs() < 2 * megabyte
   }
+}
+
+test "a buffer that was too small for three links can be made large enough" {
+  lines = [dsl, lte, satellite]
+  expect office.run(30 * megabyte, 64 << 10, lines).elapsed > 40s
+  changes = [Change { at: 2s, buffer: megabyte }]
+  expect office.run(30 * megabyte, 64 << 10, lines, changes: changes).elapsed < 34s
+}
+
+test "a change to the same buffer changes nothing" {
+  changes = List.filled_by(50, n => Change { at: 100ms * n, buffer: megabyte })
+  expect office.run(6 * megabyte, megabyte, [dsl, lte], changes: changes)
+    == office.run(6 * megabyte, megabyte, [dsl, lte])
 }
 
 test "a link that would hold up the rest is given little" {
@@ -96,6 +109,20 @@ test "the same rules hold whatever the client holds at the start" (
 ) {
   lines = others.map(other => other.line()) + [Drawn { ..survivor, trouble: :healthy }.line()]
   _ = office.run(Int(held) + (Int(buffer) + 1) * eighths / 8, Int(buffer) + 1, lines, held)
+}
+
+test "the same rules hold however the buffer changes" (
+  survivor: Drawn,
+  others: [Drawn; 3],
+  buffers: [(Tenths, u16); 4],
+  first_buffer: u16,
+  held: u16,
+) {
+  lines = others.map(other => other.line()) + [Drawn { ..survivor, trouble: :healthy }.line()]
+
+  // Each of these holds a piece. src/download.tests has buffers that are too small for one.
+  changes = buffers.map(((at, extra)) => Change { at: 100ms * at, buffer: 2048 + Int(extra) })
+  _ = office.run(Int(held) + 300_000, 1024 + Int(first_buffer) / 2, lines, held, changes)
 }
 
 test "what's left of a file is scheduled and rescued just as a whole file of that size is" {
