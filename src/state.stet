@@ -4,6 +4,7 @@ import shared_state { SharedState, Table, Tx, Visitor }
 import tasks
 import ./download { Download, Seat }
 import ./layout { Range }
+import ./link { Link }
 import ./protocol { Buffer, LinkName, Refusal, Summary }
 import ./source { Version }
 
@@ -24,7 +25,12 @@ fn news_for(id: Str, link: Size) -> tasks.Notify { changed.derive_from_text("{id
 
 data Entry { origin: Origin, download: Download }
 
-pub type State { entries: Table<Text, Entry> = Table() }
+pub type State {
+  entries: Table<Text, Entry> = Table(),
+  // The changes of buffer that each connection has yet to answer, oldest first. They're kept apart
+  // from the download, since they're still owed once the connection has been replaced.
+  unanswered: Table<Place, List<Buffer>> = Table(),
+}
   // Whatever has just happened, an unfinished download has a piece out on a link that's still here.
   claim every id: Text {
     if @entries.get(id) is some(entry) {
@@ -37,16 +43,27 @@ pub type State { entries: Table<Text, Entry> = Table() }
       entry.download.ledger.layout.held == (entry.origin.held else 0)
     }
   }
-  // A download keeps the file, the held bytes and the buffer that it started with.
+  // A download keeps the file, the held bytes and the pieces that it started with.
   claim every method except [start, visit_tables] {
     every id: Text {
       if @entries.get(id) is some(entry) {
         (old @entries).get(id) is some(was)
           and entry.origin == was.origin
           and entry.download.ledger.layout == was.download.ledger.layout
-          and entry.download.ledger.buffer == was.download.ledger.buffer
       }
     }
+  }
+  // It keeps its buffer too, until its client changes that.
+  claim every method except [start, set_buffer, visit_tables] {
+    every id: Text {
+      if @entries.get(id) is some(entry) and (old @entries).get(id) is some(was) {
+        entry.download.ledger.buffer == was.download.ledger.buffer
+      }
+    }
+  }
+  // A connection is only owed an answer for a change of its own, and then until it's sent.
+  claim every method except [set_buffer, mark_answered, leave, visit_tables] {
+    every place: Place { @owed(place) == (old self).owed(place) }
   }
   // Only the loss of a link ends a download.
   claim every method except [leave, visit_tables] {
@@ -65,7 +82,10 @@ pub type State { entries: Table<Text, Entry> = Table() }
     }
   }
 
-fn State.visit_tables(edit self, edit visitor: Visitor) { @entries.visit(edit visitor) }
+fn State.visit_tables(edit self, edit visitor: Visitor) {
+  @entries.visit(edit visitor)
+  @unanswered.visit(edit visitor)
+}
 
 pub fn new() -> SharedState<State> { shared_state.new(State {}, State.visit_tables) }
 
@@ -124,7 +144,7 @@ pub fn State.join(edit self, edit tx: Tx, id: Str, version: Version, link: LinkN
   place
 }
 
-// Does nothing for a connection that has already left, or been replaced.
+// A connection that has already left, or been replaced, changes no download.
 pub fn State.leave(edit self, edit tx: Tx, place: Place) {
   // While another link is here, the download stays, with all that's been delivered and credited.
   claim every id: Text {
@@ -138,7 +158,11 @@ pub fn State.leave(edit self, edit tx: Tx, place: Place) {
   }
 
   claim not @holds(place)
+  claim every other: Place {
+    @owed(other) == if other == place { [] } else { (old self).owed(other) }
+  }
 
+  @unanswered.remove(place)
   if not @holds(place) { return }
   edit download = @entries.at_to_edit(place.id).download
   download.lose(place.seat.link)
@@ -153,13 +177,17 @@ fn State.holds(self, place: Place) -> Bool {
   @entries.get(place.id) is some(entry) and entry.download.holds(place.seat)
 }
 
+fn State.link_at(self, place: Place) -> read Link {
+  @entries.at(place.id).download.links[place.seat.link]
+}
+
 // Nothing is sent or counted once the file is complete, so every link gets the same summary.
 pub fn State.is_running(self, place: Place) -> Bool {
   @holds(place) and not @entries.at(place.id).download.ledger.is_complete()
 }
 
 pub fn State.has_news(self, place: Place) -> Bool {
-  not @is_running(place) or @entries.at(place.id).download.links[place.seat.link].has_unsent()
+  not @is_running(place) or @link_at(place).has_unsent() or @unanswered.has(place)
 }
 
 pub fn State.take_range(edit self, place: Place) -> Range? {
@@ -181,7 +209,10 @@ pub fn State.take_range(edit self, place: Place) -> Range? {
     }
   }
 
-  if not @is_running(place) { return none }
+  // An answer comes before any piece that its change made room for.
+  claim result is none or (old self).owed(place).is_empty()
+
+  if not @is_running(place) or @unanswered.has(place) { return none }
   @entries.at_to_edit(place.id).download.take_range(place.seat.link)
 }
 
@@ -205,10 +236,53 @@ pub fn State.confirm(edit self, edit tx: Tx, place: Place, offset: Int) {
   dispatch(edit download, edit tx, place.id)
 }
 
+pub fn State.set_buffer(edit self, edit tx: Tx, place: Place, buffer: Buffer) {
+  // It's ignored once the file is complete, or the connection is lost or replaced.
+  claim (old self).is_running(place) or (succeeds and identical(self, old self))
+  claim if fails { identical(self, old self) }
+
+  // Otherwise it becomes the whole download's buffer, and this connection owes one more answer.
+  claim if succeeds and (old self).is_running(place) {
+    @entries.at(place.id).download.ledger.buffer == buffer
+      and @owed(place) == (old self).owed(place) + [buffer]
+  }
+
+  // It touches no other download, and no other connection's answers.
+  claim every other: Text {
+    other == place.id or identical(@entries.get(other), (old @entries).get(other))
+  }
+
+  claim every other: Place { other == place or @owed(other) == (old self).owed(other) }
+
+  if not @is_running(place) { return }
+  edit download = @entries.at_to_edit(place.id).download
+  download.set_buffer(buffer)
+  dispatch(edit download, edit tx, place.id)
+  @unanswered.get_or_insert(place, []).push(buffer)
+  tx.wake_all(place.news())
+}
+
+// The changes of buffer that this connection has yet to answer, oldest first.
+pub fn State.owed(self, place: Place) -> [Buffer] {
+  buffers = @unanswered.get(place) else return []
+  buffers
+}
+
+pub fn State.mark_answered(edit self, place: Place, count: Size) {
+  require 1 <= count <= @owed(place).size
+  claim every other: Place {
+    @owed(other) == (old self).owed(other)[if other == place { count } else { 0 }..]
+  }
+
+  edit buffers = @unanswered.at_to_edit(place)
+  buffers.remove_range(0, count)
+  if buffers.is_empty() { @unanswered.remove(place) }
+}
+
 // How long the connection may wait for a confirmation before it calls `check_progress`.
 pub fn State.patience(self, place: Place) -> Duration? {
   if not @is_running(place) { return none }
-  @entries.at(place.id).download.links[place.seat.link].patience(Clock.monotonic())
+  @link_at(place).patience(Clock.monotonic())
 }
 
 pub fn State.check_progress(edit self, edit tx: Tx, place: Place) {
@@ -222,8 +296,7 @@ pub fn State.check_progress(edit self, edit tx: Tx, place: Place) {
   }
 
   if not @is_running(place) { return }
-  link = @entries.at(place.id).download.links[place.seat.link]
-  if link.silence_left(Clock.monotonic()) <= 0s { fail Refusal.timed_out }
+  if @link_at(place).silence_left(Clock.monotonic()) <= 0s { fail Refusal.timed_out }
   dispatch(edit @entries.at_to_edit(place.id).download, edit tx, place.id)
 }
 

@@ -44,18 +44,55 @@ test "once the file is complete, no link can join and a late copy changes no sum
   expect state.summary(dsl) == summary
 }
 
+test "a connection answers its own changes before it's handed a piece" {
+  var state = State {}, tx = Tx.for_test()
+  dsl = state.start(edit tx, "id", Origin { path: "map", version }, 1024, "dsl")
+  expect state.send_all(dsl) == [0]
+  state.set_buffer(edit tx, dsl, 1024)
+  expect state.has_news(dsl) and state.owed(dsl) == [1024]
+  state.set_buffer(edit tx, dsl, 2048)
+  state.mark_answered(dsl, 1)
+  expect state.owed(dsl) == [2048] and state.send_all(dsl) == []
+  state.mark_answered(dsl, 1)
+  expect state.send_all(dsl) == [1024] and not state.has_news(dsl)
+}
+
+test "a replaced connection keeps its answers until it leaves, and changes no more" {
+  var state = State {}, tx = Tx.for_test()
+  first = state.start(edit tx, "id", Origin { path: "map", version }, 4096, "dsl")
+  state.set_buffer(edit tx, first, 1024)
+  second = state.join(edit tx, "id", version, "dsl")
+  state.set_buffer(edit tx, first, 2048)
+  expect state.owed(first) == [1024] and state.owed(second) == []
+  state.leave(edit tx, first)
+  expect state.unanswered.is_empty() and state.send_all(second) == [0]
+}
+
 type Name = dsl | lte | satellite
 
 // A step names any connection so far, even one that has left or been replaced.
-type Step = join(Name) | leave(u8) | receive(u8) | confirm(u8) | wait(u8)
+type Step =
+  | join(Name)
+  | leave(u8)
+  | receive(u8)
+  | confirm(u8)
+  | wait(u8)
+  | set_buffer(u8, SmallBuffer)
 
 // What the client knows of one connection.
-data Connection { name: Name, place: Place, is_open: Bool = true, unconfirmed: List<Range> = [] }
+data Connection {
+  name: Name,
+  place: Place,
+  is_open: Bool = true,
+  unconfirmed: List<Range> = [],
+  unanswered: List<Buffer> = [],
+}
 
 // A client that keeps its own account of a download, and shares no rule with the server.
 data Client {
   connections: List<Connection>,
   buffer: Int,
+  piece_size: Int,
   held: Int,
   has_byte: List<Bool>,
   sent: [Int; 3] = [0; 3],
@@ -76,7 +113,16 @@ fn Client.join(edit self, edit state: State, edit tx: Tx, name: Name) {
 }
 
 fn Client.receive(edit self, edit state: State, index: Size) {
-  range = state.take_range(@connections[index].place) else return
+  place = @connections[index].place
+  range = state.take_range(place) else {
+    expect state.owed(place) == @connections[index].unanswered
+    if @connections[index].unanswered.is_empty() { return }
+    _ = @connections[index].unanswered.remove(0)
+    return state.mark_answered(place, 1)
+  }
+
+  expect @connections[index].unanswered.is_empty()
+  expect range.size() == min(@piece_size, version.size - range.start)
   expect @connections[index].is_open and range.end - @first_missing() <= @buffer
   expect range.start >= @held
   @connections[index].unconfirmed.push(range)
@@ -96,12 +142,26 @@ fn Client.confirm(edit self, edit state: State, edit tx: Tx, index: Size) {
   }
 }
 
+fn Client.set_buffer(edit self, edit state: State, edit tx: Tx, index: Size, buffer: Buffer) {
+  place = @connections[index].place
+  if not @connections[index].is_open { return state.set_buffer(edit tx, place, buffer) }
+  if buffer < min(@piece_size, version.size - @first_missing()) {
+    expect state.set_buffer(edit tx, place, buffer) fails :bad_buffer
+    return
+  }
+
+  state.set_buffer(edit tx, place, buffer)
+  @buffer = buffer
+  @connections[index].unanswered.push(buffer)
+}
+
 fn Client.take_step(edit self, edit state: State, edit tx: Tx, step: Step) {
   count = @connections.size
   match step {
     :join(name) => @join(edit state, edit tx, name)
     :receive(n) => @receive(edit state, n % count)
     :confirm(n) => @confirm(edit state, edit tx, n % count)
+    :set_buffer(n, buffer) => @set_buffer(edit state, edit tx, n % count, buffer)
     :leave(n) => {
       // The last open connection stays, since the rules promise nothing without one.
       if @connections[n % count].is_open and @connections.count(each => each.is_open) == 1 {
@@ -109,6 +169,7 @@ fn Client.take_step(edit self, edit state: State, edit tx: Tx, step: Step) {
       }
 
       @connections[n % count].is_open = false
+      @connections[n % count].unanswered.clear()
       state.leave(edit tx, @connections[n % count].place)
     }
     :wait(tenths) => _ = tasks.sleep(100ms * tenths)
@@ -141,6 +202,7 @@ fn play_to_the_end(steps: [Step], buffer: Buffer, survivor: u8, held: Size?) {
   var client = Client {
     connections: [Connection { name: :dsl, place }],
     buffer,
+    piece_size: min(buffer, 1024),
     held: held else 0,
     has_byte: List.filled_by(version.size, byte => byte < (held else 0)),
   }
