@@ -9,6 +9,9 @@ const alphabet = "abcdefghijklmnopqrstuvwxyz"
 // With a buffer of 4,096 bytes, this is ten pieces, each full of its own digit.
 const digits = List.filled_by(10, piece => "{piece}".repeat(1024)).join("")
 
+// Its last piece is short.
+const f_bin: Text = digits[..10_000]
+
 fn with_server(scenario: fn()) {
   scenarios.run(
     main,
@@ -16,6 +19,7 @@ fn with_server(scenario: fn()) {
     files: [
       ("files/alphabet", alphabet),
       ("files/digits", digits),
+      ("files/f.bin", f_bin),
       ("files/hello.txt", "hello\n"),
       ("files/maps/empty", ""),
       ("secret", "hidden"),
@@ -480,5 +484,130 @@ test "resumes and a get of one file run at once under one link name" with scenar
     expect whole.ends_with("link dsl useful 10240 duplicate 0 unconfirmed 0\ndone\n")
     expect assembled(most) == digits[1024..] and most.ends_with(summary_of_dsl(1024, 9216))
     expect assembled(least) == digits[7168..] and least.ends_with(summary_of_dsl(7168, 3072))
+  })
+}
+
+// Like `send`, but too quick for a piece to be rescued meanwhile.
+fn send_briefly(connection: Str, text: Str) -> Text {
+  write_bytes(connection, text, 10ms).bytes().utf8_lossy()
+}
+
+// The piece of f.bin at this offset, with its header.
+fn piece_at(offset: Int) -> Text {
+  end = min(offset + 1024, 10_000)
+  "piece {offset} {end - offset}\n" + f_bin[offset..end]
+}
+
+// Starts a download of f.bin with room for one piece, and returns its id.
+fn get_one_at_a_time(connection: Str) -> Text {
+  reply = send_briefly(connection, "get dsl 1024 f.bin\n")
+  expect reply == "download {id_in(reply)} 10000\n" + piece_at(0)
+  id_in(reply)
+}
+
+// Confirms f.bin from `first` on, expecting just `window` pieces out at a time. Returns the
+// summary.
+fn finish(connection: Str, first: Int, window: Int) -> Text {
+  var offset = first
+  while offset + 1024 < 10_000 {
+    next = offset + window * 1024
+    expect send(connection, "got {offset}\n") == if next < 10_000 { piece_at(next) } else { "" }
+    offset += 1024
+  }
+
+  send(connection, "got {offset}\n")
+}
+
+const all_on_dsl = "link dsl useful 10000 duplicate 0 unconfirmed 0\n"
+
+test "a larger buffer is answered, and used before anything is confirmed" with scenarios {
+  with_server(() => {
+    _ = get_one_at_a_time("a")
+    expect send("a", each("buffer 2048\n", "buffer 02048\r\n")) == "buffer 2048\n" + piece_at(1024)
+    expect finish("a", 0, window: 2) == all_on_dsl + "done\n"
+  })
+}
+
+test "a smaller buffer holds back pieces of the same size" with scenarios {
+  with_server(() => {
+    reply = send("a", "get dsl 4096 f.bin\n")
+    expect reply == "download {id_in(reply)} 10000\n" + piece_at(0) + piece_at(1024)
+    expect send("a", "buffer 2048\n") == "buffer 2048\n"
+    expect finish("a", 0, window: 2) == all_on_dsl + "done\n"
+  })
+}
+
+test "pieces that are beyond a smaller buffer are confirmed before more are sent" with scenarios {
+  with_server(() => {
+    _ = send("a", "get dsl 4096 f.bin\n")
+    expect send("a", "buffer 1024\n") == "buffer 1024\n"
+    expect send("a", "got 0\n") == ""
+    expect finish("a", 1024, window: 1) == all_on_dsl + "done\n"
+  })
+}
+
+test "a resumed download's buffer can be changed" with scenarios {
+  with_server(() => {
+    reply = send("a", "resume dsl 1024 5001 {codec.hex(sha256.sha256(f_bin[..5001]))} f.bin\n")
+    expect reply == "download {id_in(reply)} 10000\n" + piece_at(5001)
+    expect send("a", "buffer 2048\n") == "buffer 2048\n" + piece_at(6025)
+    expect finish("a", 5001, window: 2) == summary_of_dsl(held: 5001, useful: 4999)
+  })
+}
+
+test "only the link that changes the buffer is answered, and the change outlasts it"
+    with scenarios {
+  with_server(() => {
+    id = get_one_at_a_time("a")
+    expect send_briefly("b", "join lte {id}\n") == "download {id} 10000\n"
+    expect send_briefly("b", "buffer 2048\n") == "buffer 2048\n" + piece_at(1024)
+    expect send_briefly("a", "") == ""
+    close("b")
+    expect receive("a") == piece_at(1024)
+    expect finish("a", 0, window: 2)
+      == all_on_dsl + "link lte useful 0 duplicate 0 unconfirmed 1024\ndone\n"
+  })
+}
+
+test "the last change on any link stands, also for one that joins later" with scenarios {
+  with_server(() => {
+    id = get_one_at_a_time("a")
+    expect send_briefly("a", "buffer 8192\n") == "buffer 8192\n" + piece_at(1024)
+    expect pieces_in(send_briefly("b", "join lte {id}\n")).size == 2
+    expect send_briefly("b", "buffer 1024\n") == "buffer 1024\n"
+    close("b")
+    expect send_briefly("c", "join dsl {id}\n") == "download {id} 10000\n" + piece_at(0)
+    expect finish("c", 0, window: 1).ends_with("done\n")
+  })
+}
+
+test "changes are answered in order, and leave another caller's download alone" with scenarios {
+  with_server(() => {
+    _ = get_one_at_a_time("a")
+    _ = get_one_at_a_time("b")
+    expect send("a", "buffer 1024\nbuffer 2048\n") == "buffer 1024\nbuffer 2048\n" + piece_at(1024)
+    expect receive("b") == ""
+    expect finish("b", 0, window: 1) == all_on_dsl + "done\n"
+  })
+}
+
+test "a bad buffer ends its link, and leaves the buffer as it was" with scenarios {
+  with_server(() => {
+    id = get_one_at_a_time("a")
+    _ = send_briefly("b", "join lte {id}\n")
+    line = each("buffer", "buffer 0", "buffer -1", "buffer 2k", "buffer 1023")
+    reply = write_bytes("b", "{line}\n", 10ms)
+    expect reply.bytes() == "error bad buffer\n" and reply.is_closed()
+    expect finish("a", 0, window: 1)
+      == all_on_dsl + "link lte useful 0 duplicate 0 unconfirmed 0\ndone\n"
+    expect send("c", "buffer 2048\n") == "error bad request\n"
+  })
+}
+
+test "a change that's heard once the file is confirmed is ignored" with scenarios {
+  with_server(() => {
+    expect send("a", "get dsl 65536 hello.txt\n").ends_with("piece 0 6\nhello\n")
+    expect send("a", "got 0\nbuffer {each(131_072, 1, 0)}\n")
+      == "link dsl useful 6 duplicate 0 unconfirmed 0\ndone\n"
   })
 }

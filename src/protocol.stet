@@ -58,7 +58,7 @@ pub fn parse_request(line: [u8]) -> Request? {
   match verb {
     "get" => {
       (buffer, path) = (try rest).cut(' ')
-      :get(link, try Buffer.of(try buffer.parse_digits(10)), try path)
+      :get(link, try parse_buffer(buffer), try path)
     }
     "resume" => {
       (buffer, after_buffer) = (try rest).cut(' ')
@@ -69,12 +69,14 @@ pub fn parse_request(line: [u8]) -> Request? {
         digest: try Digest.of(try codec.from_hex(digest)),
       }
 
-      :resume(link, try Buffer.of(try buffer.parse_digits(10)), held, try path)
+      :resume(link, try parse_buffer(buffer), held, try path)
     }
     "join" => :join(link, try rest)
     else => none
   }
 }
+
+fn parse_buffer(digits: [u8]) -> Buffer? { Buffer.of(try digits.parse_digits(10)) }
 
 pub fn progress(checked: Size) -> Text { "checking {checked}\n" }
 
@@ -84,6 +86,14 @@ pub fn piece_header(range: Range) -> Text { "piece {range.start} {range.size()}\
 
 // Returns the offset in `got OFFSET`.
 pub fn parse_confirmation(line: [u8]) -> Int? { (try line.strip_prefix("got ")).parse_digits(10) }
+
+// Whether the client meant this line as a change of buffer, even if it's malformed.
+pub fn is_buffer_change(line: [u8]) -> Bool { line.cut(' ').0 == "buffer" }
+
+// Returns N in `buffer N`.
+pub fn parse_buffer_change(line: [u8]) -> Buffer? { parse_buffer(try line.strip_prefix("buffer ")) }
+
+pub fn answers(buffers: [Buffer]) -> Text { buffers.map(buffer => "buffer {buffer}\n").join("") }
 
 pub fn Summary.lines(self) -> Text {
   var text = ""

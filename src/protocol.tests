@@ -53,3 +53,24 @@ test "a malformed resume is refused" {
   )
   expect parse_request("resume {arguments}") is none
 }
+
+test "a change of buffer takes just the numbers that a get does" {
+  n = each(
+    "1",
+    "007",
+    "0",
+    "-1",
+    "+1",
+    "2k",
+    "",
+    " 1",
+    "9223372036854775807",
+    "9223372036854775808",
+  )
+  expect is_buffer_change("buffer {n}")
+  expect parse_buffer_change("buffer {n}").map(buffer => Request.get("dsl", buffer, "a"))
+    == parse_request("get dsl {n} a")
+}
+
+expect parse_buffer_change("buffer 1 2") is none
+expect is_buffer_change("buffer") and not is_buffer_change(each("buffers 1", "buffer1", "Buffer 1"))

@@ -176,13 +176,32 @@ fn read_confirmations(edit connection: listener.Connection, place: Place) {
     match connection.wait_for_more_input_or(place.news(), patience, () => not is_running(place)) {
       :input => {
         line = take_line(edit connection) else continue
-        offset = protocol.parse_confirmation(line) else fail Refusal.bad_confirmation
-        shared_state.change(Shared, (state, tx) => state.confirm(edit tx, place, offset))
+        if protocol.is_buffer_change(line) {
+          change_buffer(place, line)
+        } else {
+          confirm(place, line)
+        }
       }
       :timed_out => shared_state.change(Shared, (state, tx) => state.check_progress(edit tx, place))
       :condition_met => {}
     }
   }
+}
+
+fn confirm(place: Place, line: [u8]) {
+  offset = protocol.parse_confirmation(line) else fail Refusal.bad_confirmation
+  shared_state.change(Shared, (state, tx) => state.confirm(edit tx, place, offset))
+}
+
+// The sending task writes the answer, so that it comes between pieces and holds up no confirmation.
+fn change_buffer(place: Place, line: [u8]) {
+  claim before state.State.set_buffer(place: changed, buffer: buffer) {
+    changed == place and protocol.parse_buffer_change(line) == buffer
+  }
+
+  if not is_running(place) { return }  // Another link may have just finished the file.
+  buffer = protocol.parse_buffer_change(line) else fail Refusal.bad_buffer
+  shared_state.change(Shared, (state, tx) => state.set_buffer(edit tx, place, buffer))
 }
 
 // Doesn't wait for the rest of a line, since a link may stall partway through one.
@@ -201,17 +220,23 @@ fn limit_last_write(place: Place) {
 
 fn has_news(place: Place) -> Bool { shared_state.read(Shared, state => state.has_news(place)) }
 
+fn owed(place: Place) -> List<Buffer> { shared_state.read(Shared, state => copy state.owed(place)) }
+
 fn send_pieces(socket: net.ConnId, place: Place, take reader: Reader) {
   // All that it writes is the range that it last took: its header, and then what was read for it.
-  claim before Net.write(_, piece) {
+  // If it was given none, it writes the answers that it owes.
+  claim before Net.write(_, written) {
     last state.State.take_range returned taken
-      and taken is some(range)
-      and last source.Reader.read(_, wanted) returned bytes
-      and wanted == range
-      and piece == protocol.piece_header(range).bytes + bytes
+      and if taken is some(range) {
+        last source.Reader.read(_, wanted) returned bytes
+          and wanted == range
+          and written == protocol.piece_header(range).bytes + bytes
+      } else {
+        last owed returned buffers and written == protocol.answers(buffers).bytes
+      }
   }
 
-  // It makes no copies of its own: there are no more writes than ranges taken.
+  // It makes no copies of its own: it asks for a range before each write.
   claim before Net.write { Net.write.calls.size < state.State.take_range.calls.size }
 
   // Nothing follows a piece that may have been cut short.
@@ -222,14 +247,22 @@ fn send_pieces(socket: net.ConnId, place: Place, take reader: Reader) {
   while place.news().wait_until(forever, () => has_news(place)) {
     invariant Net.write.calls.size <= state.State.take_range.calls.size
 
-    range = shared_state.change(Shared, (state, _) => state.take_range(place)) else return
-
-    // A piece goes in one write. If that's cut short, the socket takes nothing more, so an error
-    // line can't pass for the rest of the piece.
-    piece = concat([protocol.piece_header(range), reader.read(range)])
-    outcome = tasks.idle_write_timeout(forever, () => Net.write(socket, piece))
-    if outcome is not :sent { fail listener.EndReason.aborted }
+    if shared_state.change(Shared, (state, _) => state.take_range(place)) is some(range) {
+      // A piece goes in one write. If that's cut short, the socket takes nothing more, so an error
+      // line can't pass for the rest of the piece.
+      write(socket, concat([protocol.piece_header(range), reader.read(range)]))
+    } else {
+      buffers = owed(place)
+      if buffers.is_empty() { return }
+      write(socket, protocol.answers(buffers))
+      shared_state.change(Shared, (state, _) => state.mark_answered(place, buffers.size))
+    }
   }
+}
+
+fn write(socket: net.ConnId, bytes: [u8]) {
+  outcome = tasks.idle_write_timeout(forever, () => Net.write(socket, bytes))
+  if outcome is not :sent { fail listener.EndReason.aborted }
 }
 
 // The listener calls this whenever a connection ends, unless handle_connection returned normally.
