@@ -611,3 +611,25 @@ test "a change that's heard once the file is confirmed is ignored" with scenario
       == "link dsl useful 6 duplicate 0 unconfirmed 0\ndone\n"
   })
 }
+
+test "a change is answered before whatever ends its link" with scenarios {
+  with_server(() => {
+    _ = send("a", "get dsl 65536 hello.txt\n")
+    (line, ending) = each(
+      ("got 0", "link dsl useful 6 duplicate 0 unconfirmed 0\ndone\n"),
+      ("got 1", "error bad confirmation\n"),
+      ("buffers 1", "error bad confirmation\n"),
+      ("buffer 5", "error bad buffer\n"),
+      ("got {"0".repeat(9000)}", "error bad request\n"),
+    )
+    reply = simulate(only: [], () => write_bytes("a", "buffer 7\nbuffer 6\n{line}\n", 1s))
+    expect reply.bytes() == "buffer 7\nbuffer 6\n" + ending and reply.is_closed()
+  })
+}
+
+test "a buffer line that's too long is a bad buffer, even before its end arrives" with scenarios {
+  with_server(() => {
+    _ = get_one_at_a_time("a")
+    expect send("a", "buffer " + "1".repeat(9000) + each("", "\n")) == "error bad buffer\n"
+  })
+}

@@ -87,8 +87,10 @@ pub fn piece_header(range: Range) -> Text { "piece {range.start} {range.size()}\
 // Returns the offset in `got OFFSET`.
 pub fn parse_confirmation(line: [u8]) -> Int? { (try line.strip_prefix("got ")).parse_digits(10) }
 
-// Whether the client meant this line as a change of buffer, even if it's malformed.
-pub fn is_buffer_change(line: [u8]) -> Bool { line.cut(' ').0 == "buffer" }
+// Whether the input's first line is meant as a change of buffer, even if it's malformed.
+pub fn is_buffer_change(input: [u8]) -> Bool {
+  input.starts_with("buffer ") or input.starts_with("buffer\n") or input.starts_with("buffer\r\n")
+}
 
 // Returns N in `buffer N`.
 pub fn parse_buffer_change(line: [u8]) -> Buffer? { parse_buffer(try line.strip_prefix("buffer ")) }

@@ -73,4 +73,5 @@ test "a change of buffer takes just the numbers that a get does" {
 }
 
 expect parse_buffer_change("buffer 1 2") is none
-expect is_buffer_change("buffer") and not is_buffer_change(each("buffers 1", "buffer1", "Buffer 1"))
+expect is_buffer_change(each("buffer\n", "buffer\r\n"))
+expect not is_buffer_change(each("buffers 1", "buffer1", "Buffer 1", "got 0\nbuffer 1"))

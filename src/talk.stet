@@ -153,7 +153,7 @@ fn join(folder: Path, id: Str, link: LinkName) -> (Source, Place) {
 
 // Sending has a task of its own, so that a confirmation is heard, and timed, while a write waits.
 fn carry(edit connection: listener.Connection, place: Place, reader: Reader) {
-  _member = Member { place }
+  member = Member { place }
   connection.send(protocol.greeting(place.id, reader.source.version.size))
   connection.flush()
   socket = connection.socket
@@ -163,9 +163,24 @@ fn carry(edit connection: listener.Connection, place: Place, reader: Reader) {
       () => send_pieces(socket, place, reader),
       () => limit_last_write(place),
     ),
-  )
+  ) catch failure {
+    // The link leaves first, so that its pieces go to the others while this write waits.
+    buffers = owed(place)
+    drop(member)
+    if failure is not listener.EndReason(:aborted) { send_last_answers(edit connection, buffers) }
+    fail failure
+  }
+
   if tasks.is_canceled() { fail listener.EndReason.aborted }
   connection.send(shared_state.read(Shared, state => state.summary(place)).lines())
+}
+
+// A failure stops the sending task, which may not have answered the lines that came before it.
+fn send_last_answers(edit connection: listener.Connection, buffers: [Buffer]) {
+  if buffers.is_empty() { return }
+  connection.send(protocol.answers(buffers))
+  connection.flush()
+  connection.mark_idle()
 }
 
 fn is_running(place: Place) -> Bool { shared_state.read(Shared, state => state.is_running(place)) }
@@ -175,11 +190,10 @@ fn read_confirmations(edit connection: listener.Connection, place: Place) {
     connection.mark_idle()  // A shutdown doesn't wait for a download, which may take hours.
     match connection.wait_for_more_input_or(place.news(), patience, () => not is_running(place)) {
       :input => {
-        line = take_line(edit connection) else continue
-        if protocol.is_buffer_change(line) {
-          change_buffer(place, line)
+        if protocol.is_buffer_change(connection.buffered()) {
+          change_buffer(edit connection, place)
         } else {
-          confirm(place, line)
+          confirm(edit connection, place)
         }
       }
       :timed_out => shared_state.change(Shared, (state, tx) => state.check_progress(edit tx, place))
@@ -188,19 +202,24 @@ fn read_confirmations(edit connection: listener.Connection, place: Place) {
   }
 }
 
-fn confirm(place: Place, line: [u8]) {
+fn confirm(edit connection: listener.Connection, place: Place) {
+  line = take_line(edit connection) else return
   offset = protocol.parse_confirmation(line) else fail Refusal.bad_confirmation
   shared_state.change(Shared, (state, tx) => state.confirm(edit tx, place, offset))
 }
 
 // The sending task writes the answer, so that it comes between pieces and holds up no confirmation.
-fn change_buffer(place: Place, line: [u8]) {
+fn change_buffer(edit connection: listener.Connection, place: Place) {
   claim before state.State.set_buffer(place: changed, buffer: buffer) {
-    changed == place and protocol.parse_buffer_change(line) == buffer
+    changed == place and last protocol.parse_buffer_change returned asked and asked == buffer
+  }
+
+  parsed = protocol.parse_buffer_change(take_line(edit connection) else return) catch :too_long {
+    none
   }
 
   if not is_running(place) { return }  // Another link may have just finished the file.
-  buffer = protocol.parse_buffer_change(line) else fail Refusal.bad_buffer
+  buffer = parsed else fail Refusal.bad_buffer
   shared_state.change(Shared, (state, tx) => state.set_buffer(edit tx, place, buffer))
 }
 

@@ -282,3 +282,13 @@ test "a move during a check doesn't excuse an edit that comes just after it"
     expect dsl.next_line() == "error file changed"
   })
 }
+
+test "a change is answered though the client then closes its sending side" {
+  with_server(() => {
+    var dsl = Wire("get dsl 1000000 map")
+    for _ in 0..3 { _ = dsl.next_line() }
+    dsl.send("buffer 500000\n")
+    Net.shutdown(dsl.socket)
+    expect dsl.next_line() == "buffer 500000"
+  })
+}
