@@ -8,7 +8,7 @@ pub const max_silence = 60s
 const probe_interval = 10s
 
 // A link with nothing to carry hears no confirmations, so it looks this often for one to rescue.
-const idle_check_interval = 100ms
+pub const idle_check_interval = 100ms
 
 // A stalled link keeps its flights, but nobody counts on them, and it's given no more until it
 // confirms one.

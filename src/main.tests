@@ -633,3 +633,31 @@ test "a buffer line that's too long is a bad buffer, even before its end arrives
     expect send("a", "buffer " + "1".repeat(9000) + each("", "\n")) == "error bad buffer\n"
   })
 }
+
+test "changing the buffer doesn't end a link's silence" with scenarios {
+  with_server(() => {
+    _ = get_one_at_a_time("a")
+    for _ in 0..2 {
+      wait(29s)
+      expect send_briefly("a", "buffer 1024\n") == "buffer 1024\n"
+    }
+
+    wait(2s)
+    expect receive("a") == "error timed out\n"
+  })
+}
+
+test "a link whose pieces are all taken back still rescues a stalled one" with scenarios {
+  with_server(() => {
+    id = get_one_at_a_time("a")
+    _ = send_briefly("b", "join lte {id}\n")
+    (lte, _) = simulate(
+      only: [],
+      () => tasks.all(() => send("b", "buffer 2048\n"), () => send("a", "buffer 1024\n")),
+    )
+
+    later = confirm_all("b", lte)
+    wait(10s)
+    expect (lte + later + receive("b")).contains(piece_at(0))
+  })
+}

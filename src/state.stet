@@ -4,7 +4,8 @@ import shared_state { SharedState, Table, Tx, Visitor }
 import tasks
 import ./download { Download, Seat }
 import ./layout { Range }
-import ./link { Link }
+import ./ledger { size_of }
+import ./link { Link, idle_check_interval }
 import ./protocol { Buffer, LinkName, Refusal, Summary }
 import ./source { Version }
 
@@ -241,6 +242,18 @@ pub fn State.set_buffer(edit self, edit tx: Tx, place: Place, buffer: Buffer) {
   claim (old self).is_running(place) or (succeeds and identical(self, old self))
   claim if fails { identical(self, old self) }
 
+  // It only fails if the first missing piece wouldn't fit, or the link has been silent for a
+  // minute.
+  claim if fails {
+    ledger = (old @entries).at(place.id).download.ledger
+    link = (old self).link_at(place)
+    buffer < size_of(ledger.layout, ledger.gap)
+      or link.flights.first() is some(oldest)
+        and any Clock.monotonic returned now {
+          oldest.given_at + 60s <= now and link.confirmed_at + 60s <= now
+        }
+  }
+
   // Otherwise it becomes the whole download's buffer, and this connection owes one more answer.
   claim if succeeds and (old self).is_running(place) {
     @entries.at(place.id).download.ledger.buffer == buffer
@@ -255,9 +268,14 @@ pub fn State.set_buffer(edit self, edit tx: Tx, place: Place, buffer: Buffer) {
   claim every other: Place { other == place or @owed(other) == (old self).owed(other) }
 
   if not @is_running(place) { return }
+  @check_silence(place)  // A stream of these lines could keep `check_progress` from being called.
   edit download = @entries.at_to_edit(place.id).download
   download.set_buffer(buffer)
   dispatch(edit download, edit tx, place.id)
+  for index, link in download.links {
+    if link.flights.is_empty() { tx.wake_all(news_for(place.id, index)) }  // See `is_wait_over`.
+  }
+
   @unanswered.get_or_insert(place, []).push(buffer)
   tx.wake_all(place.news())
 }
@@ -285,6 +303,12 @@ pub fn State.patience(self, place: Place) -> Duration? {
   @link_at(place).patience(Clock.monotonic())
 }
 
+// Whether a wait that began with this patience should end early. A smaller buffer can take back all
+// of a link's pieces, and then it has to start looking for one to rescue.
+pub fn State.is_wait_over(self, place: Place, patience: Duration) -> Bool {
+  not @is_running(place) or (@link_at(place).flights.is_empty() and patience > idle_check_interval)
+}
+
 pub fn State.check_progress(edit self, edit tx: Tx, place: Place) {
   // A link only times out when it's had a piece for a minute, and confirmed nothing in that time.
   claim if fails {
@@ -296,8 +320,12 @@ pub fn State.check_progress(edit self, edit tx: Tx, place: Place) {
   }
 
   if not @is_running(place) { return }
-  if @link_at(place).silence_left(Clock.monotonic()) <= 0s { fail Refusal.timed_out }
+  @check_silence(place)
   dispatch(edit @entries.at_to_edit(place.id).download, edit tx, place.id)
+}
+
+fn State.check_silence(self, place: Place) {
+  if @link_at(place).silence_left(Clock.monotonic()) <= 0s { fail Refusal.timed_out }
 }
 
 // Call this once the connection is no longer running.

@@ -68,6 +68,15 @@ test "a replaced connection keeps its answers until it leaves, and changes no mo
   expect state.unanswered.is_empty() and state.send_all(second) == [0]
 }
 
+test "a silent link times out, though its changes of buffer never let its connection wait" {
+  var state = State {}, tx = Tx.for_test()
+  dsl = state.start(edit tx, "id", Origin { path: "map", version }, 1024, "dsl")
+  _ = tasks.sleep(59s)
+  state.set_buffer(edit tx, dsl, 2048)
+  _ = tasks.sleep(1s)
+  expect state.set_buffer(edit tx, dsl, 1024) fails :timed_out
+}
+
 type Name = dsl | lte | satellite
 
 // A step names any connection so far, even one that has left or been replaced.
@@ -86,6 +95,7 @@ data Connection {
   is_open: Bool = true,
   unconfirmed: List<Range> = [],
   unanswered: List<Buffer> = [],
+  confirmed_at: MonotonicTime,  // or when it joined
 }
 
 // A client that keeps its own account of a download, and shares no rule with the server.
@@ -109,7 +119,8 @@ fn Client.join(edit self, edit state: State, edit tx: Tx, name: Name) {
     if each.name == name { each.is_open = false }
   }
 
-  @connections.push(Connection { name, place: state.join(edit tx, "id", version, name.name) })
+  place = state.join(edit tx, "id", version, name.name)
+  @connections.push(Connection { name, place, confirmed_at: Clock.monotonic() })
 }
 
 fn Client.receive(edit self, edit state: State, index: Size) {
@@ -134,6 +145,7 @@ fn Client.confirm(edit self, edit state: State, edit tx: Tx, index: Size) {
   if connection.unconfirmed.is_empty() { return }
   range = connection.unconfirmed.remove(0)
   state.confirm(edit tx, connection.place, range.start)
+  connection.confirmed_at = Clock.monotonic()
   if not connection.is_open { return }
   link = Int(connection.name)
   for edit has in @has_byte[range.start..range.end] {
@@ -145,12 +157,15 @@ fn Client.confirm(edit self, edit state: State, edit tx: Tx, index: Size) {
 fn Client.set_buffer(edit self, edit state: State, edit tx: Tx, index: Size, buffer: Buffer) {
   place = @connections[index].place
   if not @connections[index].is_open { return state.set_buffer(edit tx, place, buffer) }
-  if buffer < min(@piece_size, version.size - @first_missing()) {
-    expect state.set_buffer(edit tx, place, buffer) fails :bad_buffer
+  is_too_small = buffer < min(@piece_size, version.size - @first_missing())
+  state.set_buffer(edit tx, place, buffer) catch refusal {
+    // A link is silent from when it's given a piece, which a client can't see until it's sent.
+    may_be_silent = Clock.monotonic() - @connections[index].confirmed_at >= 60s
+    expect (refusal is :bad_buffer and is_too_small) or (refusal is :timed_out and may_be_silent)
     return
   }
 
-  state.set_buffer(edit tx, place, buffer)
+  expect not is_too_small
   @buffer = buffer
   @connections[index].unanswered.push(buffer)
 }
@@ -200,7 +215,7 @@ fn play_to_the_end(steps: [Step], buffer: Buffer, survivor: u8, held: Size?) {
   var state = State {}, tx = Tx.for_test()
   place = state.start(edit tx, "id", Origin { path: "map", version, held }, buffer, "dsl")
   var client = Client {
-    connections: [Connection { name: :dsl, place }],
+    connections: [Connection { name: :dsl, place, confirmed_at: Clock.monotonic() }],
     buffer,
     piece_size: min(buffer, 1024),
     held: held else 0,

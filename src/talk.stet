@@ -185,10 +185,18 @@ fn send_last_answers(edit connection: listener.Connection, buffers: [Buffer]) {
 
 fn is_running(place: Place) -> Bool { shared_state.read(Shared, state => state.is_running(place)) }
 
+fn is_wait_over(place: Place, patience: Duration) -> Bool {
+  shared_state.read(Shared, state => state.is_wait_over(place, patience))
+}
+
 fn read_confirmations(edit connection: listener.Connection, place: Place) {
   while shared_state.read(Shared, state => state.patience(place)) is some(patience) {
     connection.mark_idle()  // A shutdown doesn't wait for a download, which may take hours.
-    match connection.wait_for_more_input_or(place.news(), patience, () => not is_running(place)) {
+    match connection.wait_for_more_input_or(
+      place.news(),
+      patience,
+      () => is_wait_over(place, patience),
+    ) {
       :input => {
         if protocol.is_buffer_change(connection.buffered()) {
           change_buffer(edit connection, place)
