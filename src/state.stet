@@ -19,7 +19,7 @@ pub data Origin { path: Text, version: Version, held: Size? = none }
 // A connection's download, and its seat there.
 pub data Place { id: Text, seat: Seat }
 
-// Woken when this link has something to send, or its part in the download is over.
+// Woken when what this link has to send changes, or its part in the download is over.
 pub fn Place.news(self) -> tasks.Notify { news_for(@id, @seat.link) }
 
 fn news_for(id: Str, link: Size) -> tasks.Notify { changed.derive_from_text("{id} {link}") }
@@ -286,7 +286,7 @@ pub fn State.owed(self, place: Place) -> [Buffer] {
   buffers
 }
 
-pub fn State.mark_answered(edit self, place: Place, count: Size) {
+pub fn State.mark_answered(edit self, edit tx: Tx, place: Place, count: Size) {
   require 1 <= count <= @owed(place).size
   claim every other: Place {
     @owed(other) == (old self).owed(other)[if other == place { count } else { 0 }..]
@@ -295,6 +295,7 @@ pub fn State.mark_answered(edit self, place: Place, count: Size) {
   edit buffers = @unanswered.at_to_edit(place)
   buffers.remove_range(0, count)
   if buffers.is_empty() { @unanswered.remove(place) }
+  tx.wake_all(place.news())
 }
 
 // How long the connection may wait for a confirmation before it calls `check_progress`.

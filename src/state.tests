@@ -51,9 +51,9 @@ test "a connection answers its own changes before it's handed a piece" {
   state.set_buffer(edit tx, dsl, 1024)
   expect state.has_news(dsl) and state.owed(dsl) == [1024]
   state.set_buffer(edit tx, dsl, 2048)
-  state.mark_answered(dsl, 1)
+  state.mark_answered(edit tx, dsl, 1)
   expect state.owed(dsl) == [2048] and state.send_all(dsl) == []
-  state.mark_answered(dsl, 1)
+  state.mark_answered(edit tx, dsl, 1)
   expect state.send_all(dsl) == [1024] and not state.has_news(dsl)
 }
 
@@ -123,13 +123,13 @@ fn Client.join(edit self, edit state: State, edit tx: Tx, name: Name) {
   @connections.push(Connection { name, place, confirmed_at: Clock.monotonic() })
 }
 
-fn Client.receive(edit self, edit state: State, index: Size) {
+fn Client.receive(edit self, edit state: State, edit tx: Tx, index: Size) {
   place = @connections[index].place
   range = state.take_range(place) else {
     expect state.owed(place) == @connections[index].unanswered
     if @connections[index].unanswered.is_empty() { return }
     _ = @connections[index].unanswered.remove(0)
-    return state.mark_answered(place, 1)
+    return state.mark_answered(edit tx, place, 1)
   }
 
   expect @connections[index].unanswered.is_empty()
@@ -174,7 +174,7 @@ fn Client.take_step(edit self, edit state: State, edit tx: Tx, step: Step) {
   count = @connections.size
   match step {
     :join(name) => @join(edit state, edit tx, name)
-    :receive(n) => @receive(edit state, n % count)
+    :receive(n) => @receive(edit state, edit tx, n % count)
     :confirm(n) => @confirm(edit state, edit tx, n % count)
     :set_buffer(n, buffer) => @set_buffer(edit state, edit tx, n % count, buffer)
     :leave(n) => {
@@ -232,7 +232,7 @@ fn play_to_the_end(steps: [Step], buffer: Buffer, survivor: u8, held: Size?) {
   deadline = Clock.monotonic() + 1h
   while not client.is_done() {
     expect Clock.monotonic() < deadline
-    client.receive(edit state, index)
+    client.receive(edit state, edit tx, index)
     client.confirm(edit state, edit tx, index)
     if not state.has_news(last) and client.connections[index].unconfirmed.is_empty() {
       _ = tasks.sleep(1s)

@@ -17,6 +17,10 @@ const last_write_timeout = 4m
 // How often a check says how far it has got, and looks whether its client is still there.
 const progress_interval = 1s
 
+// A connection that owes this many answers isn't read, or a client that took none could fill the
+// server's memory.
+const max_owed = 1024
+
 const never_woken = tasks.Notify.new()
 
 pub const options: listener.Options = listener.Options {
@@ -189,6 +193,10 @@ fn is_wait_over(place: Place, patience: Duration) -> Bool {
   shared_state.read(Shared, state => state.is_wait_over(place, patience))
 }
 
+fn check_progress(place: Place) {
+  shared_state.change(Shared, (state, tx) => state.check_progress(edit tx, place))
+}
+
 fn read_confirmations(edit connection: listener.Connection, place: Place) {
   while shared_state.read(Shared, state => state.patience(place)) is some(patience) {
     connection.mark_idle()  // A shutdown doesn't wait for a download, which may take hours.
@@ -200,11 +208,12 @@ fn read_confirmations(edit connection: listener.Connection, place: Place) {
       :input => {
         if protocol.is_buffer_change(connection.buffered()) {
           change_buffer(edit connection, place)
+          wait_while_behind(edit connection, place)
         } else {
           confirm(edit connection, place)
         }
       }
-      :timed_out => shared_state.change(Shared, (state, tx) => state.check_progress(edit tx, place))
+      :timed_out => check_progress(place)
       :condition_met => {}
     }
   }
@@ -229,6 +238,26 @@ fn change_buffer(edit connection: listener.Connection, place: Place) {
   if not is_running(place) { return }  // Another link may have just finished the file.
   buffer = parsed else fail Refusal.bad_buffer
   shared_state.change(Shared, (state, tx) => state.set_buffer(edit tx, place, buffer))
+}
+
+fn is_behind(place: Place) -> Bool {
+  shared_state.read(Shared, state => state.owed(place).size >= max_owed)
+}
+
+fn wait_while_behind(edit connection: listener.Connection, place: Place) {
+  while is_behind(place) {
+    patience = shared_state.read(Shared, state => state.patience(place)) else return
+    connection.mark_idle()
+    match connection.wait_for(
+      place.news(),
+      patience,
+      () => not is_behind(place) or is_wait_over(place, patience),
+    ) {
+      :timed_out => check_progress(place)
+      // A close is noticed after the lines that came before it.
+      :condition_met | :peer_closed => {}
+    }
+  }
 }
 
 // Doesn't wait for the rest of a line, since a link may stall partway through one.
@@ -282,7 +311,7 @@ fn send_pieces(socket: net.ConnId, place: Place, take reader: Reader) {
       buffers = owed(place)
       if buffers.is_empty() { return }
       write(socket, protocol.answers(buffers))
-      shared_state.change(Shared, (state, _) => state.mark_answered(place, buffers.size))
+      shared_state.change(Shared, (state, tx) => state.mark_answered(edit tx, place, buffers.size))
     }
   }
 }

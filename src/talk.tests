@@ -6,6 +6,7 @@ import sha256
 import sim { Sim }
 import system { FakeDisk, OpenFile }
 import server/fakes { FakeSignal }
+import ./download { Seat }
 
 with Fs, Disk, FileInfo, FileControl = FakeDisk.new()
 with Network = new_fake_network(fake_net.no_faults), Net = FakeNet {}
@@ -290,5 +291,69 @@ test "a change is answered though the client then closes its sending side" {
     dsl.send("buffer 500000\n")
     Net.shutdown(dsl.socket)
     expect dsl.next_line() == "buffer 500000"
+  })
+}
+
+test "confirmations are heard while an answer waits behind a slow link's pieces" {
+  with_server(() => {
+    var dsl = Wire("get dsl 1000000 map"), asked = List<Text>(), answered = List<Text>()
+    expect dsl.confirm(1ms, count: 15) is none
+    loop {
+      line = dsl.next_line()
+      if line.starts_with("buffer ") {
+        answered.push(line)
+      } else if line.starts_with("piece ") {
+        _ = tasks.sleep(50s)
+        asked.push("buffer {1_000_000 + asked.size}")
+        dsl.send("{asked[asked.size - 1]}\ngot {second_word(line)}\n")
+      } else {
+        break
+      }
+    }
+
+    expect dsl.next_line() == "done" and answered == asked
+  })
+}
+
+// Sends more changes than there's room to answer, on a link that isn't being read.
+fn Wire.flood(edit self) -> (Place, List<Text>) {
+  place = Place { id: second_word(@next_line()), seat: Seat { link: 0, connection: 0 } }
+  expect @confirm(1ms, count: 15) is none
+  _ = tasks.sleep(1s)
+  lines = List.filled_by(3000, n => "buffer {1_000_000 + n}")
+  @send(lines.join("\n") + "\n")
+  _ = tasks.sleep(1s)
+  expect owed(place).size == 1024
+  (place, lines)
+}
+
+test "a flood of changes waits for its answers to be read, and gets them all in order" {
+  with_server(() => {
+    var dsl = Wire("get dsl 1000000 map")
+    (_, asked) = dsl.flood()
+    var neighbor = Wire("get dsl 1000000 map")
+    expect neighbor.confirm(1ms) == "done"
+
+    if each(false, true) { Net.shutdown(dsl.socket) }
+    var answered = List<Text>()
+    while answered.size < asked.size {
+      line = dsl.next_line()
+      if not line.starts_with("piece ") { answered.push(line) }
+    }
+
+    expect answered == asked
+  })
+}
+
+test "a link that never reads its answers is closed after a minute, and they're forgotten" {
+  with_server(() => {
+    var dsl = Wire("get dsl 1000000 map")
+    (place, _) = dsl.flood()
+    _ = tasks.sleep(57s)
+    expect is_running(place)
+    _ = tasks.sleep(2s)
+    expect not is_running(place) and owed(place).is_empty()
+    _ = tasks.sleep(last_write_timeout)
+    expect Disk.open_count() == 0
   })
 }
