@@ -23,13 +23,17 @@ class Download:
         self.file = open(f"files/{name}", "rb")
         self.size = os.path.getsize(f"files/{name}")
         self.id = asyncio.Future()
-        self.gap, self.early = held or 0, {}
+        self.gap, self.early, self.answers = held or 0, {}, 0
 
     def first_line(self, link):
         if self.held is None:
             return f"get {link} {self.buffer} {self.name}"
         digest = hashlib.sha256(self.file.read(self.held)).hexdigest()
         return f"resume {link} {self.buffer} {self.held} {digest} {self.name}"
+
+    def next_buffer(self, count):
+        """The buffer that a link asks for before it confirms its piece number `count`, if any."""
+        return None
 
     def receive(self, offset, contents):
         assert contents == os.pread(self.file.fileno(), len(contents), offset)
@@ -45,7 +49,7 @@ class Download:
         request = self.first_line(name) if is_first else f"join {name} {await self.id}"
         reader, writer = await asyncio.open_connection("127.0.0.1", PORT)
         writer.write(f"{request}\n".encode())
-        summary, count, held = {}, 0, None
+        summary, count, held, asked = {}, 0, None, []
         try:
             while True:
                 match (await reader.readline()).decode().split():
@@ -63,8 +67,14 @@ class Download:
                         if rate:
                             await asyncio.sleep(int(size) / rate)
                         self.receive(int(offset), await reader.readexactly(int(size)))
+                        if buffer := self.next_buffer(count):
+                            asked.append(buffer)
+                            writer.write(f"buffer {buffer}\n".encode())
                         writer.write(f"got {offset}\n".encode())
                         count += 1
+                    case ["buffer", buffer] if asked and int(buffer) == asked[0]:
+                        asked.pop(0)
+                        self.answers += 1
                     case ["link", link, "useful", useful, "duplicate", duplicate, "unconfirmed", rest]:
                         summary[link] = (int(useful), int(duplicate), int(rest))
                     case ["checking", _] if self.held and not self.id.done():
