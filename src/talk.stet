@@ -198,13 +198,10 @@ fn check_progress(place: Place) {
 }
 
 fn read_confirmations(edit connection: listener.Connection, place: Place) {
+  news = place.news()
   while shared_state.read(Shared, state => state.patience(place)) is some(patience) {
     connection.mark_idle()  // A shutdown doesn't wait for a download, which may take hours.
-    match connection.wait_for_more_input_or(
-      place.news(),
-      patience,
-      () => is_wait_over(place, patience),
-    ) {
+    match connection.wait_for_more_input_or(news, patience, () => is_wait_over(place, patience)) {
       :input => {
         if protocol.is_buffer_change(connection.buffered()) {
           change_buffer(edit connection, place)
@@ -300,7 +297,8 @@ fn send_pieces(socket: net.ConnId, place: Place, take reader: Reader) {
     every Net.write returned outcome { outcome is :sent }
   }
 
-  while place.news().wait_until(forever, () => has_news(place)) {
+  news = place.news()
+  while news.wait_until(forever, () => has_news(place)) {
     invariant Net.write.calls.size <= state.State.take_range.calls.size
 
     if shared_state.change(Shared, (state, _) => state.take_range(place)) is some(range) {
