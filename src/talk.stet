@@ -6,7 +6,7 @@ import tasks
 import server/config
 import server/listener
 import ./check
-import ./link { max_silence }
+import ./link { idle_check_interval, max_silence }
 import ./protocol { Buffer, LinkName, Prefix, Refusal, Request }
 import ./source { Reader, Source }
 import ./state { Origin, Place, Shared }
@@ -241,19 +241,14 @@ fn is_behind(place: Place) -> Bool {
   shared_state.read(Shared, state => state.owed(place).size >= max_owed)
 }
 
+// Neither a shutdown nor the link's silence ends this kind of wait, so it looks for them often.
+// A close is noticed later, after the lines that came before it.
 fn wait_while_behind(edit connection: listener.Connection, place: Place) {
-  while is_behind(place) {
-    patience = shared_state.read(Shared, state => state.patience(place)) else return
+  while is_behind(place) and is_running(place) {
+    if listener.is_draining() { fail listener.EndReason.draining }
     connection.mark_idle()
-    match connection.wait_for(
-      place.news(),
-      patience,
-      () => not is_behind(place) or is_wait_over(place, patience),
-    ) {
-      :timed_out => check_progress(place)
-      // A close is noticed after the lines that came before it.
-      :condition_met | :peer_closed => {}
-    }
+    _ = connection.wait_for(place.news(), idle_check_interval, () => not is_behind(place))
+    check_progress(place)
   }
 }
 

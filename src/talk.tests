@@ -357,3 +357,14 @@ test "a link that never reads its answers is closed after a minute, and they're 
     expect Disk.open_count() == 0
   })
 }
+
+test "a shutdown ends a link that isn't being read, at once"
+    with Signal = FakeSignal { at_ms: 10_000 } {
+  started = Clock.monotonic()
+  with_server(() => {
+    var dsl = Wire("get dsl 1000000 map")
+    (place, _) = dsl.flood()
+    _ = tasks.sleep(started + 10_200ms - Clock.monotonic())
+    expect not is_running(place)
+  })
+}

@@ -81,7 +81,7 @@ def a_flood_that_is_never_read_leaves_others_alone(server):
         assert seconds_to_get_hello() < 1
         asyncio.run(asyncio.wait_for(fetch("medium", 1 << 16, dsl={}, lte={}), 30))
         server.terminate()
-        assert server.wait(5) == 0
+        assert server.wait(1) == 0
 
 
 def main():
