@@ -240,7 +240,12 @@ pub fn State.confirm(edit self, edit tx: Tx, place: Place, offset: Int) {
 pub fn State.set_buffer(edit self, edit tx: Tx, place: Place, buffer: Buffer) {
   // It's ignored once the file is complete, or the connection is lost or replaced.
   claim (old self).is_running(place) or (succeeds and identical(self, old self))
-  claim if fails { identical(self, old self) }
+
+  // One that's refused leaves every download as it was, and isn't answered.
+  claim if fails {
+    @owed(place) == (old self).owed(place)
+      and every id: Text { identical(@entries.get(id), (old @entries).get(id)) }
+  }
 
   // It only fails if the first missing piece wouldn't fit, or the link has been silent for a
   // minute.

@@ -284,6 +284,15 @@ fn send_pieces(socket: net.ConnId, place: Place, take reader: Reader) {
       }
   }
 
+  // An answer only stops being owed once it's been written.
+  claim before state.State.mark_answered(place: answered, count: count) {
+    last owed(asked) returned buffers
+      and (asked, answered, count) == (place, place, buffers.size)
+      and last Net.write(_, written) returned outcome
+      and outcome is :sent
+      and written == protocol.answers(buffers).bytes
+  }
+
   // It makes no copies of its own: it asks for a range before each write.
   claim before Net.write { Net.write.calls.size < state.State.take_range.calls.size }
 
