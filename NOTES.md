@@ -22,7 +22,7 @@
 - The piece at the gap counts against the buffer too. A piece is a 32nd of the buffer that the download began with, from 1 to 16 KiB, and never more than that buffer. Pieces are cut from the first byte that the client doesn't hold. The window is as many pieces as fit in the current buffer, up to 1,024 (16 MiB at most).
 - A new buffer has to hold the first piece that's still missing. That's a full piece, unless only the file's last is left.
 - After a change to a smaller buffer, pieces that were already sent still have to be confirmed, and are credited as usual. Those that were only planned wait until there's room.
-- New room is scheduled at once, by the usual rules. So a link that has all that it may hold, or is emptying to be measured, takes no more until it confirms.
+- New room is scheduled at once, by rule 4, so a link that already has all that its measured speed allows takes no more until it confirms. One that's emptying to be measured puts that off for 10 s.
 - A `buffer` line is one whose first word is `buffer`. If it's malformed, too long or has an N over 63 bits, it gets `bad buffer`. Its answer leaves out any leading zeros.
 - Each change that's accepted is answered on its own connection, before the summary or an error. A link that's owed 1,024 answers isn't read until it takes some, so its confirmations wait too.
 - Arrival is measured by when the server hears the confirmation, so that also decides which of two copies gets the credit.

@@ -123,7 +123,7 @@ pub fn Download.lose(edit self, index: Size) {
   link.sent_flights = 0
 }
 
-pub fn Download.set_buffer(edit self, buffer: Buffer) fails Refusal {
+pub fn Download.set_buffer(edit self, buffer: Buffer, now: MonotonicTime) fails Refusal {
   claim if fails { identical(self, old self) } else { @ledger.buffer == buffer }
 
   // It's only refused if a piece that may still have to be sent wouldn't fit.
@@ -139,9 +139,13 @@ pub fn Download.set_buffer(edit self, buffer: Buffer) fails Refusal {
         == (was.connection, was.status, was.confirmed_at)
   }
 
+  old_end = @ledger.window_end()
   @ledger.set_buffer(buffer)
   end = @ledger.window_end()
-  for edit link in @links { link.withdraw_from(end) }
+  for edit link in @links {
+    link.withdraw_from(end)
+    if end > old_end { link.put_off_probe(now) }  // New room mustn't wait for a confirmation.
+  }
 }
 
 pub fn Download.is_deserted(self) -> Bool { @links.all(link => link.status is :lost) }

@@ -49,6 +49,11 @@ pub fn Link.room(self, now: MonotonicTime) -> Size {
   max(@gauge.allowance - @flights.size, 0)
 }
 
+// A link that's emptying for a probe can be given pieces again, until its next one is due.
+pub fn Link.put_off_probe(edit self, now: MonotonicTime) {
+  if @is_stale(now) and not @flights.is_empty() { @probed_at = now }
+}
+
 // When the first `count` flights should all have been confirmed. A link that's overdue is expected
 // to need as long again, so it looks worse the longer it's silent.
 pub fn Link.arrival_of_first(self, count: Size, now: MonotonicTime) -> MonotonicTime {

@@ -661,3 +661,11 @@ test "a link whose pieces are all taken back still rescues a stalled one" with s
     expect (lte + later + receive("b")).contains(piece_at(0))
   })
 }
+
+test "new room is used at once, even by a link that's due to empty and be measured" with scenarios {
+  with_server(() => {
+    _ = get_one_at_a_time("a")
+    wait(15s)
+    expect send("a", "buffer 2048\n") == "buffer 2048\n" + piece_at(1024)
+  })
+}

@@ -102,7 +102,7 @@ fn Office.advance(edit self) {
     @now = change.at
     @buffer = change.buffer
     _ = @changes.remove(0)
-    return @download.set_buffer(@buffer)
+    return @download.set_buffer(@buffer, @start + @now)
   }
 
   @now = next

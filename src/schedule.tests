@@ -30,9 +30,9 @@ test "a buffer that was too small for three links can be made large enough" {
 }
 
 test "a change to the same buffer changes nothing" {
-  changes = List.filled_by(50, n => Change { at: 100ms * n, buffer: megabyte })
-  expect office.run(6 * megabyte, megabyte, [dsl, lte], changes: changes)
-    == office.run(6 * megabyte, megabyte, [dsl, lte])
+  changes = List.filled_by(500, n => Change { at: 30ms * n, buffer: megabyte })
+  expect office.run(12 * megabyte, megabyte, [dsl, lte], changes: changes)
+    == office.run(12 * megabyte, megabyte, [dsl, lte])
 }
 
 test "a link that would hold up the rest is given little" {
