@@ -74,6 +74,8 @@ The client opens one connection on each of its links. Lines end in LF, and numbe
 | server | `download ID SIZE` | The answer to any of those first lines. SIZE is the whole file's |
 | server | `piece OFFSET LENGTH` | That many bytes of the file follow. OFFSET counts from the file's start, and a resume's pieces begin at HAVE |
 | client | `got OFFSET` | Confirms a whole piece. Confirm every piece, even a duplicate, in order and on the link that brought it |
+| client | `buffer N` | Makes N the whole download's BUFFER. Send it on any link that's been answered with `download`, before or between confirmations |
+| server | `buffer N` | The answer to each of those, in order and on that link alone. It comes between pieces, and before any on that link that the change makes room for |
 | server | `held HAVE` | Begins the summary of a resumed download, on every link |
 | server | `link LINK useful N duplicate N unconfirmed N` | One line of the summary, which every open link gets once the whole file is confirmed |
 | server | `done` | Ends the summary and the connection |
@@ -85,17 +87,26 @@ A link's bytes are *useful* if it was the first to confirm them, *duplicate* if 
 
 A resume goes ahead if the file's first HAVE bytes, as they are now, have that digest. Contents alone decide, so it works after a restart, and on a file that's been touched, republished or added to. It starts a new download with a new id. Keep both directions of the connection open during the check, since closing either ends it.
 
-REASON is `bad request`, `bad confirmation`, `no such file`, `no such download`, `too many links`, `replaced`, `file changed`, `file differs`, `can't read file`, `timed out`, `server full` or `shutting down`.
+REASON is `bad request`, `bad confirmation`, `bad buffer`, `no such file`, `no such download`, `too many links`, `replaced`, `file changed`, `file differs`, `can't read file`, `timed out`, `server full` or `shutting down`.
 
 To use every link fully, make BUFFER more than the links' combined speed times the longest round trip. With less, a slow link is given little, since it would hold up the others.
 
+The buffer can be changed at any time, and the last change that the server hears stands, whichever links come and go. Pieces keep the size that they began with, and at most 1,024 are out at once. So a download that began with 64 KiB has pieces of 2 KiB, and can use up to 2 MiB. A `buffer` line gets `error bad buffer` if it's malformed, or if N is too small for the first piece that's still missing, and the buffer then stays as it was. The line confirms nothing, and is ignored once the whole file is confirmed.
+
+A smaller buffer can't recall the pieces that were already sent, so keep room for those and confirm them as usual. On the link that asked, they all come before the answer. On the others they may come after it.
+
 ## What's proved
 
-These hold for any order of joins, losses and confirmations. A proof is about the calls that return, and the code isn't proved free of panics.
+These hold for any order of joins, losses, confirmations and changes of buffer. A proof is about the calls that return, and the code isn't proved free of panics.
 
 **The buffer**
-- Every range that's handed out ends within BUFFER bytes of the first byte that's neither held nor confirmed, and has no held byte. A download keeps the BUFFER and HAVE that it started with.
-- The sending loop only writes the range that it last took, as a header and the bytes that it read for it. It writes no more pieces than it takes, and none after a write has failed.
+- Every range that's handed out ends within the current buffer's length of the first byte that's neither held nor confirmed, and has no held byte. A download keeps the HAVE and the piece size that it started with, and its buffer until a change is accepted.
+- The sending loop only writes the range that it last took, as a header and the bytes that it read for it, or else the answers that it owes. It writes no more pieces than it takes, and nothing after a write has failed.
+
+**Changing the buffer**
+- An accepted change sets the download's buffer to the N that was parsed. It alters no other download's record, no credit, and no piece that's already sent.
+- The buffer always holds the first missing piece. A well-formed change is only refused if that piece wouldn't fit, or its link has been silent for 60 s. One that's refused leaves the download as it was, and so does one that's heard after the file is complete or the connection is replaced.
+- Each accepted change adds one answer to those that its own connection owes, in order. That connection is handed no piece while it owes any, and owes each until it's been written or the connection leaves.
 
 **Resuming**
 - A resume only starts a download once its check has matched the HAVE and DIGEST that were parsed from its line. The download is of the version that was checked, and its first link reads on from the same open file. Other links need that version to join.
@@ -133,7 +144,8 @@ These hold for any order of joins, losses and confirmations. A proof is about th
 
 ## What's only tested
 
-- Measuring links and predicting arrivals, and so that a download does finish, and how fast. These run against modeled links that stall, pause and close (src/schedule.tests), and against generated joins, losses and reconnects (src/state.tests). No real slow link has been tried.
+- Measuring links and predicting arrivals, and so that a download does finish, and how fast. These run against modeled links that stall, pause and close (src/schedule.tests), and against generated joins, losses, reconnects and changes of buffer (src/state.tests). No real slow link has been tried.
 - Telling a rename of the file from an edit, or from a move of its folder, on a fake disk (src/source.tests) and a real one (test/run.py).
 - A check's `checking` lines, that it leaves room for other callers, that it stops on a close or a shutdown, and its memory. These run on a slow fake disk (src/talk.tests) and a real one (test/resume.py, up to 5 GiB, and 200 checks at once). That script also runs the commands under "Resuming and checking".
+- That new room is used at once, the limit of 1,024 pieces, that `buffer` lines don't put off a timeout, and that answers which are still owed come before the summary or an error. So is a flood of those lines: it takes little memory, and shares the one core like any other busy caller. These run on a simulated network (src/main.tests and src/talk.tests) and on real sockets (test/buffer.py, up to 32 links).
 - The rest of what's between the server's state and the network: reading and wording lines, matching each connection to its download, link and open file, noticing a lost or silent link, waking a link that has something to send, getting the last line to a slow link, and answering new callers under load. These run on a simulated network (src/main.tests, and src/talk.tests for slow readers) and on real sockets (test/run.py, up to 1 GiB over 32 links).
