@@ -101,6 +101,7 @@ These hold for any order of joins, losses, confirmations and changes of buffer. 
 
 **The buffer**
 - Every range that's handed out ends within the current buffer's length of the first byte that's neither held nor confirmed, and has no held byte. A download keeps the HAVE and the piece size that it started with, and its buffer until a change is accepted.
+- The window has at most 1,024 pieces, however large the buffer is.
 - The sending loop only writes the range that it last took, as a header and the bytes that it read for it, or else the answers that it owes. It writes no more pieces than it takes, and nothing after a write has failed.
 
 **Changing the buffer**
@@ -147,5 +148,5 @@ These hold for any order of joins, losses, confirmations and changes of buffer. 
 - Measuring links and predicting arrivals, and so that a download does finish, and how fast. These run against modeled links that stall, pause and close (src/schedule.tests), and against generated joins, losses, reconnects and changes of buffer (src/state.tests). No real slow link has been tried.
 - Telling a rename of the file from an edit, or from a move of its folder, on a fake disk (src/source.tests) and a real one (test/run.py).
 - A check's `checking` lines, that it leaves room for other callers, that it stops on a close or a shutdown, and its memory. These run on a slow fake disk (src/talk.tests) and a real one (test/resume.py, up to 5 GiB, and 200 checks at once). That script also runs the commands under "Resuming and checking".
-- That new room is used at once, the limit of 1,024 pieces, that `buffer` lines don't put off a timeout, and that answers which are still owed come before the summary or an error. So is a flood of those lines: it takes little memory, and shares the one core like any other busy caller. These run on a simulated network (src/main.tests and src/talk.tests) and on real sockets (test/buffer.py, up to 32 links).
+- That new room is used at once, that `buffer` lines don't put off a timeout, and that answers which are still owed come before the summary or an error. So is a flood of those lines: it takes little memory, and shares the one core like any other busy caller. These run on a simulated network (src/main.tests and src/talk.tests) and on real sockets (test/buffer.py, up to 32 links).
 - The rest of what's between the server's state and the network: reading and wording lines, matching each connection to its download, link and open file, noticing a lost or silent link, waking a link that has something to send, getting the last line to a slow link, and answering new callers under load. These run on a simulated network (src/main.tests, and src/talk.tests for slow readers) and on real sockets (test/run.py, up to 1 GiB over 32 links).

@@ -59,7 +59,12 @@ pub fn Ledger.is_complete(self) -> Bool {
 
 // How many pieces may be out at once, counted from the gap. The file's last piece may be short, so
 // it can fit where a full one wouldn't.
-pub fn Ledger.window(self) -> Size { (@buffer / @layout.piece_size).clamp(1, max_window) }
+pub fn Ledger.window(self) -> Size {
+  claim 1 <= result <= 1024
+  claim result * @layout.piece_size <= @buffer or (result == 1 and @gap >= @layout.piece_count - 1)
+
+  (@buffer / @layout.piece_size).clamp(1, max_window)
+}
 
 // The first piece that can't be sent yet, because the client has no room for it.
 pub fn Ledger.window_end(self) -> Size {
