@@ -97,17 +97,24 @@ A smaller buffer can't recall the pieces that were already sent, so keep room fo
 
 ## What's proved
 
-These hold for any order of joins, losses, confirmations and changes of buffer. A proof is about the calls that return, and the code isn't proved free of panics.
+These hold for any order of joins, losses, confirmations and changes of buffer. The *gap* is the first piece that's still missing, and the *window* is the pieces from there on that may be sent now. A *stalled* link is one whose pieces have been offered to the others.
+
+The proofs share three limits:
+- They're mostly about the server's record of a download. That each of your lines reaches that record just as you sent it, and that the replies reach you, is only tested.
+- They take the record's word for which connections have been replaced. That reconnecting does replace the old connection is only tested.
+- They're about the calls that return. The code isn't proved free of panics.
 
 **The buffer**
-- Every range that's handed out ends within the current buffer's length of the first byte that's neither held nor confirmed, and has no held byte. A download keeps the HAVE and the piece size that it started with, and its buffer until a change is accepted.
-- The window has at most 1,024 pieces, however large the buffer is.
-- The sending loop only writes the range that it last took, as a header and the bytes that it read for it, or else the answers that it owes. It writes no more pieces than it takes, and nothing after a write has failed.
+- A connection only starts on a piece that fits in the current buffer, counted from the gap, and that has no byte that you held.
+- A download keeps its HAVE and its piece size, and keeps its buffer until a change is accepted.
+- The window has at most 1,024 pieces, however large the buffer is. That it has as many as fit is only tested.
+- Each piece that a connection starts on is written at most once, as its header and the bytes that were read for it. The loop that sends pieces writes nothing else but answers to `buffer` lines, and stops once a write has failed.
 
 **Changing the buffer**
-- An accepted change sets the download's buffer to the N that was parsed. It alters no other download's record, no credit, and no piece that's already sent.
-- The buffer always holds the first missing piece. A well-formed change is only refused if that piece wouldn't fit, or its link has been silent for 60 s. One that's refused leaves the download as it was, and so does one that's heard after the file is complete or the connection is replaced.
-- Each accepted change adds one answer to those that its own connection owes, in order. That connection is handed no piece while it owes any, and owes each until it's been written or the connection leaves.
+- An accepted change makes N the download's buffer. It alters no other download's record, no credit, and no piece that's already sent.
+- The buffer always has room for the piece at the gap. A change that reaches the record is only refused if that piece wouldn't fit, or its link has timed out.
+- A change that's refused leaves the download as it was. So does one that's heard after the file is complete or the connection is replaced.
+- Each accepted change queues one answer on its own connection, in order. That connection starts on no further piece until those are written. If it ends first, they may be lost.
 
 **Resuming**
 - A resume only starts a download once its check has matched the HAVE and DIGEST that were parsed from its line. The download is of the version that was checked, and its first link reads on from the same open file. Other links need that version to join.
@@ -117,9 +124,9 @@ These hold for any order of joins, losses, confirmations and changes of buffer. 
 **Losing a link**
 - A piece only counts as delivered when a link that carries it confirms it, and the download is complete exactly when every piece is.
 - While another link remains, losing one keeps the download, with all that's been delivered and credited. Nothing but the loss of a link removes a download.
-- The check on a link's progress only fails it once it has held a piece for 60 s, and confirmed nothing in that time. That no other limit closes a slow link is only tested.
+- A link only times out once it has had a piece for 60 s, and the record shows no confirmation in that time. That each confirmation restarts that clock, and that no other limit closes a slow link, is only tested.
 - Every undelivered piece in the window is offered to the scheduler, unless a link that's neither lost nor stalled carries it.
-- After every change to the server's state, each unfinished download has a piece out on a link that isn't lost. That link may be stalled, so this doesn't prove that the download finishes.
+- After every change to the server's state, each unfinished download has a piece assigned to a link that isn't lost. That link may be stalled, so this doesn't prove that the download finishes.
 
 **Credit**
 - A piece is credited to the first link that confirms it, and a later copy only adds to its link's duplicates. No other change to a download's record alters a credit.
@@ -145,8 +152,10 @@ These hold for any order of joins, losses, confirmations and changes of buffer. 
 
 ## What's only tested
 
+REVIEWS.md has two bugs that these tests miss: frequent changes of buffer can slow a link, and a busy link can be reset without its last answers or its error.
+
 - Measuring links and predicting arrivals, and so that a download does finish, and how fast. These run against modeled links that stall, pause and close (src/schedule.tests), and against generated joins, losses, reconnects and changes of buffer (src/state.tests). No real slow link has been tried.
 - Telling a rename of the file from an edit, or from a move of its folder, on a fake disk (src/source.tests) and a real one (test/run.py).
 - A check's `checking` lines, that it leaves room for other callers, that it stops on a close or a shutdown, and its memory. These run on a slow fake disk (src/talk.tests) and a real one (test/resume.py, up to 5 GiB, and 200 checks at once). That script also runs the commands under "Resuming and checking".
-- That new room is used at once, that `buffer` lines don't put off a timeout, and that answers which are still owed come before the summary or an error. So is a flood of those lines: it takes little memory, and shares the one core like any other busy caller. These run on a simulated network (src/main.tests and src/talk.tests) and on real sockets (test/buffer.py, up to 32 links).
+- That new room is used at once, that `buffer` lines don't put off a timeout, and that answers which are still owed come before the summary or an error. Also that a flood of those lines takes little memory, and shares the one core like any other busy caller. These run on a simulated network (src/main.tests and src/talk.tests) and on real sockets (test/buffer.py, up to 32 links).
 - The rest of what's between the server's state and the network: reading and wording lines, matching each connection to its download, link and open file, noticing a lost or silent link, waking a link that has something to send, getting the last line to a slow link, and answering new callers under load. These run on a simulated network (src/main.tests, and src/talk.tests for slow readers) and on real sockets (test/run.py, up to 1 GiB over 32 links).
