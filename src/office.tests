@@ -13,6 +13,19 @@ pub data Line {
   stalls_at: Duration = forever,
   resumes_at: Duration = forever,
   closes_at: Duration = forever,
+  shift: Shift? = none,
+}
+
+// From this time on, a link has another speed and delay.
+pub data Shift { at: Duration, bytes_per_second: Int, delay: Duration }
+
+pub fn Line.slowing(self, at: Duration, bytes_per_second: Int) -> Line {
+  Line { ..self, shift: Shift { at, bytes_per_second, delay: @delay } }
+}
+
+fn Line.speed_and_delay(self, now: Duration) -> (Int, Duration) {
+  if @shift is some(shift) and shift.at <= now { return (shift.bytes_per_second, shift.delay) }
+  (@bytes_per_second, @delay)
 }
 
 // The client changes its buffer, and the server hears of it at this time.
@@ -23,7 +36,7 @@ pub data Outcome { elapsed: Duration, summary: List<Contribution> }
 // The bytes that were sent more than once.
 pub fn Outcome.wasted(self) -> Int { @summary.sum(each => each.duplicate + each.unconfirmed) }
 
-data Packet { range: Range, arrives_at: Duration }
+data Packet { range: Range, confirmed_at: Duration }
 
 data Wire {
   line: Line,
@@ -37,10 +50,11 @@ data Wire {
 }
 
 fn Wire.send(edit self, range: Range, now: Duration) {
-  cost = 1s * range.size() / @line.bytes_per_second
+  (speed, delay) = @line.speed_and_delay(max(@free_at, now))
+  cost = 1s * range.size() / speed
   @free_at = max(@free_at, now) + cost
   if @line.stalls_at <= @free_at < @line.resumes_at { @free_at = @line.resumes_at + cost }
-  @packets.push_back(Packet { range, arrives_at: @free_at + @line.delay })
+  @packets.push_back(Packet { range, confirmed_at: @free_at + delay * 2 })
   @sent += range.size()
 }
 
@@ -49,7 +63,7 @@ fn Wire.next_event(self) -> Duration {
   if @is_closed { return forever }
   if @link is none { return @line.joins_at }
   packet = @packets.first() else return @line.closes_at
-  min(packet.arrives_at + @line.delay, @line.closes_at)
+  min(packet.confirmed_at, @line.closes_at)
 }
 
 data Office {

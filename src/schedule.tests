@@ -74,6 +74,32 @@ test "nothing is duplicated while every link keeps its pace" {
   expect office.run(30 * megabyte, 2 * megabyte, [dsl, lte, satellite]).wasted() == 0
 }
 
+const mobile = Line { bytes_per_second: 4 << 20, delay: 75ms }
+const dish = Line { bytes_per_second: 2 << 20, delay: 300ms }
+
+test "a link that falls to a trickle is rescued, though the other is slow to answer" {
+  lines = [mobile.slowing(3s, each(16, 32, 64) << 10), dish]
+  expect office.run(32 << 20, 8 << 20, lines).elapsed <= 21s
+}
+
+test "so is one that stops" {
+  lines = [Line { ..mobile, stalls_at: 3s }, dish]
+  expect office.run(32 << 20, 8 << 20, lines).elapsed < 15500ms
+}
+
+test "a far link that slows is rescued, though each of its pieces comes soon enough" {
+  far = Line { bytes_per_second: 4 << 20, delay: 300ms }
+  near = Line { bytes_per_second: 2 << 20, delay: 30ms }
+  expect office.run(64 << 20, 8 << 20, [far.slowing(8s, 80 << 10), near]).elapsed <= 30s
+}
+
+test "a link that keeps its speed, or half of it, brings most of the file with no copies" {
+  (speed, limit) = each((4 << 20, 7s), (2 << 20, 9s))
+  outcome = office.run(32 << 20, 8 << 20, [mobile.slowing(3s, speed), dish])
+  expect outcome.elapsed < limit and outcome.wasted() == 0
+  expect outcome.summary[0].useful > 16 << 20
+}
+
 type Tenths = Int where 0 <= it <= 30
 type KilobytesPerSecond = Int where 1 <= it <= 2000
 type Trouble = healthy | closes(Tenths) | stalls(Tenths) | pauses(Tenths, Tenths)
