@@ -151,6 +151,57 @@ test "the same rules hold however the buffer changes" (
   _ = office.run(Int(held) + 300_000, 1024 + Int(first_buffer) / 2, lines, held, changes)
 }
 
+type Speed = Int where 1 <= it <= 10
+type Doublings = Int where 0 <= it <= 7
+data Steady { speed: Speed, delay: Tenths }
+
+fn Steady.line(self) -> Line {
+  Line { bytes_per_second: @speed * 200_000, delay: 305ms - 10ms * @delay }
+}
+
+// About what these links can deliver in this time, if the buffer allows it.
+fn bytes_within(time: Duration, buffer: Int, lines: [Line]) -> Size {
+  speed = lines.sum(line => min(line.bytes_per_second, buffer * 500 / line.delay.ms()))
+  speed * time.seconds()
+}
+
+test "a link that slows, to any speed, costs little more than one that stops" (
+  slowing: Steady,
+  other: Steady,
+  third: Steady?,
+  at: Tenths,
+  doublings: Doublings,
+) {
+  (line, slows_at, buffer) = (slowing.line(), 6s - 200ms * at, 64 << (10 + doublings))
+  var others: List<Line> = [other.line()]
+  if third is some(steady) { others.push(steady.line()) }
+  size = bytes_within(8s, buffer, others + [line])
+  if_stopped = office.run(size, buffer, others + [Line { ..line, stalls_at: slows_at }]).elapsed
+  for halvings in 1..=10 {
+    slow = line.slowing(slows_at, line.bytes_per_second >> halvings)
+    expect office.run(size, buffer, others + [slow]).elapsed < if_stopped * 11 / 10 + 3s
+  }
+}
+
+// What they do waste is the odd piece that a slow or far link is sent so that it can be measured.
+test "steady links waste next to nothing, however unequal they are" {
+  var lines = List<Line>(), pieces = 0
+  for bytes_per_second in [8000, 60_000, 400_000, 2 * megabyte] {
+    for delay in [5ms, 75ms, 300ms] { lines.push(Line { bytes_per_second, delay }) }
+  }
+
+  for index, first in lines {
+    for second in lines[index..] {
+      for (buffer, piece_size) in [(64 << 10, 2 << 10), (2 << 20, 16 << 10)] {
+        size = bytes_within(12s, buffer, [first, second])
+        pieces += office.run(size, buffer, [first, second]).wasted().ceil_div(piece_size)
+      }
+    }
+  }
+
+  expect pieces <= 84  // in 156 downloads
+}
+
 test "what's left of a file is scheduled and rescued just as a whole file of that size is" {
   lines = [dsl, Line { ..lte, stalls_at: 1s, resumes_at: 3s }, satellite]
   held = each(1, 5001, 5 << 30)
