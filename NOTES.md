@@ -13,7 +13,7 @@
 7. A resume only goes ahead if what I hold is the start of the very version that I'm then sent.
 8. I'm never sent a byte that I said I hold.
 9. Changing my buffer affects nobody else's download.
-10. If I never send `buffer`, I get exactly the lines that I got before there was such a line, and no slower.
+10. A link that slows down delays my download little more than if it had stopped.
 
 ## Other rules
 - There's no sign-in or encryption. Anyone who can reach the port may fetch or check any file in the served folder.
@@ -28,6 +28,7 @@
 - Arrival is measured by when the server hears the confirmation, so that also decides which of two copies gets the credit.
 - The one exception to rule 4: a link that's new, or has been given nothing for 10 s, gets the least urgent piece, so that it can be measured. A busy link empties once every 10 s, to have its round trip measured again.
 - A link holds up the rest when it carries the gap and nothing else can be sent. It's rescued if its piece should take over twice as long as on another link plus 200 ms, or is 5 s late while another link is idle. All its pieces are then offered to the others, and it's given no more until it confirms one.
+- A link has slowed if, at its last confirmation, its next piece had been out for over four round trips plus 200 ms, going by its round trip when it was given that piece. If such a link holds up the rest, it's also rescued when its last piece should come over 200 ms after another link's next one.
 - A link that has a piece to confirm, and confirms nothing for 60 s, is closed, however many `buffer` lines it sends.
 - The summary, or an error, follows the pieces that are already on their way down a link. The server waits at least 4 minutes for those while the link confirms one each minute, and a link that needs longer may be reset.
 - A piece counts as sent, and so as unconfirmed, once its connection starts on it, even if it's then cut short or can't be read.

@@ -230,14 +230,19 @@ spec fn is_given(
   now: MonotonicTime,
 ) -> Bool {
   after.size == before.size and every index, link in before {
-    after[index].flights == link.flights + new_flights(assignments, index, now)
+    after[index].flights == link.flights + new_flights(assignments, index, link, now)
   }
 }
 
-spec fn new_flights(assignments: [Assignment], link: Size, now: MonotonicTime) -> [Flight] {
+spec fn new_flights(
+  assignments: [Assignment],
+  index: Size,
+  link: Link,
+  now: MonotonicTime,
+) -> [Flight] {
   last = assignments.last() else return []
-  new_flights(assignments[..assignments.size - 1], link, now)
-    + if last.link == link { [Flight { piece: last.piece, given_at: now }] } else { [] }
+  new_flights(assignments[..assignments.size - 1], index, link, now)
+    + if last.link == index { [link.new_flight(last.piece, now)] } else { [] }
 }
 
 // A link holds up the rest when it carries the gap and nothing else can be sent.

@@ -15,7 +15,11 @@ pub const idle_check_interval = 100ms
 pub type Status = active | stalled | lost
 
 // A piece that's been given to a link, and that the client hasn't confirmed there.
-pub data Flight { piece: Size, given_at: MonotonicTime }
+pub data Flight {
+  piece: Size,
+  given_at: MonotonicTime,
+  round_trip: Duration?,  // the link's at that time, if it had been measured
+}
 
 pub data Link {
   name: LinkName,
@@ -76,9 +80,14 @@ pub fn Link.next_arrival(self, now: MonotonicTime) -> MonotonicTime {
   @gauge.arrival(now, @arrival_of_first(@flights.size, now))
 }
 
+pub fn Link.new_flight(self, piece: Size, now: MonotonicTime) -> Flight {
+  is_measured = @confirmed_at > MonotonicTime.distant_past()
+  Flight { piece, given_at: now, round_trip: if is_measured { @gauge.round_trip } else { none } }
+}
+
 pub fn Link.give(edit self, piece: Size, now: MonotonicTime) {
   if @flights.is_empty() { @probed_at = now }
-  @flights.push(Flight { piece, given_at: now })
+  @flights.push(@new_flight(piece, now))
 }
 
 // Takes back the pieces from `first` on, unless the connection has started on them.

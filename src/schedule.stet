@@ -224,10 +224,18 @@ spec fn explains(
 }
 
 // Whether another link should deliver this piece in well under half the time that it still needs,
-// or is idle while the piece is very late.
+// or is idle while the piece is very late, or would relieve a link that has slowed.
 pub fn is_worth_rescuing(links: [Link], piece: Size, now: MonotonicTime) -> Bool {
   claim if links.any(link => is_carrier(link, piece)) {
-    result == (has_quicker_link(links, piece, now) or is_long_overdue(links, piece, now))
+    result
+      == (has_quicker_link(links, piece, now)
+        or is_long_overdue(links, piece, now)
+        or has_relief(links, piece, now))
+  }
+
+  // There's always another link to take over.
+  claim if result and links.any(link => is_carrier(link, piece)) {
+    any other in links { other.is_active() and not other.carries(piece) }
   }
 
   var as_planned = MonotonicTime.distant_future(), if_rescued = MonotonicTime.distant_future()
@@ -265,7 +273,26 @@ pub fn is_worth_rescuing(links: [Link], piece: Size, now: MonotonicTime) -> Bool
     }
   }
 
-  as_planned - now > (if_rescued - now) * 2 + rescue_margin or (is_very_late and has_idle_link)
+  as_planned - now > (if_rescued - now) * 2 + rescue_margin
+    or (is_very_late and has_idle_link)
+    or links.all(
+      link => not (link.is_active() and link.carries(piece)) or is_backed_up(link, if_rescued, now)
+    )
+}
+
+// Whether a link has slowed, and should still be delivering well after `time`. Each of its pieces
+// would hold up the rest in turn, so they're judged together, though none may do so for long.
+fn is_backed_up(link: Link, time: MonotonicTime, now: MonotonicTime) -> Bool {
+  has_slowed(link) and link.arrival_of_first(link.flights.size, now) - time > rescue_margin
+}
+
+// A link is only given about two round trips' worth of pieces. So one that's still confirming them
+// after four is slower than it was. Its pace would show that too, but follows slowly, and swings
+// when confirmations come in bursts.
+fn has_slowed(link: Link) -> Bool {
+  link.flights.first() is some(oldest)
+    and oldest.round_trip is some(round_trip)
+    and link.confirmed_at - oldest.given_at > round_trip * 4 + rescue_margin
 }
 
 pub spec fn is_carrier(link: Link, piece: Size) -> Bool { link.is_active() and link.carries(piece) }
@@ -290,5 +317,17 @@ spec fn has_quicker_link(links: [Link], piece: Size, now: MonotonicTime) -> Bool
 spec fn is_long_overdue(links: [Link], piece: Size, now: MonotonicTime) -> Bool {
   links.any(link => link.is_active() and link.flights.is_empty()) and every link in links {
     if is_carrier(link, piece) { link.lateness(now) >= 5s }
+  }
+}
+
+spec fn has_relief(links: [Link], piece: Size, now: MonotonicTime) -> Bool {
+  any other in links {
+    other.is_active() and not other.carries(piece) and every link in links {
+      if is_carrier(link, piece) {
+        link.flights[0].round_trip is some(round_trip)
+          and link.confirmed_at - link.flights[0].given_at > round_trip * 4 + 200ms
+          and link.arrival_of_first(link.flights.size, now) - other.next_arrival(now) > 200ms
+      }
+    }
   }
 }
