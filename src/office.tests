@@ -28,7 +28,8 @@ fn Line.speed_and_delay(self, now: Duration) -> (Int, Duration) {
   (@bytes_per_second, @delay)
 }
 
-// The client changes its buffer, and the server hears of it at this time.
+// The client changes its buffer, and the server hears of it at this time. Changes with the same time
+// arrive together, so nothing is sent between them.
 pub data Change { at: Duration, buffer: Buffer }
 
 pub data Outcome { elapsed: Duration, summary: List<Contribution> }
@@ -71,6 +72,7 @@ data Office {
   wires: List<Wire>,
   buffer: Buffer,
   changes: List<Change>,  // those still to come, soonest first
+  after_each_got: List<Buffer>,  // the buffers still to be asked for, one with each confirmation
   start: MonotonicTime,
   now: Duration = 0s,
   first_missing: Int = 0,
@@ -99,6 +101,16 @@ fn Office.take_event(edit self, index: Size) {
 
   @ends_by_start[range.start] = range.end
   while @ends_by_start.get(@first_missing) is some(end) { @first_missing = end }
+  if @after_each_got.is_empty() { return }
+  @download.dispatch(@start + @now)
+  @change_buffer(@after_each_got.remove(0))
+}
+
+// The server plans after each line, even if it hears the next before it sends anything.
+fn Office.change_buffer(edit self, buffer: Buffer) {
+  @buffer = buffer
+  @download.set_buffer(buffer, @start + @now)
+  @download.dispatch(@start + @now)
 }
 
 // Moves on to the next event, or to when a link's patience runs out if that's sooner.
@@ -114,9 +126,8 @@ fn Office.advance(edit self) {
 
   if @changes.first() is some(change) and change.at <= next {
     @now = change.at
-    @buffer = change.buffer
-    _ = @changes.remove(0)
-    return @download.set_buffer(@buffer, @start + @now)
+    while @changes.first()?.at == @now { @change_buffer(@changes.remove(0).buffer) }
+    return
   }
 
   @now = next
@@ -130,12 +141,14 @@ pub fn run(
   lines: [Line],
   held: Size = 0,
   changes: [Change] = [],
+  after_each_got: [Buffer] = [],
 ) -> Outcome {
   var office = Office {
     download: Download(file_size, buffer, held),
     wires: lines.map(line => Wire { line }),
     buffer,
     changes: changes.sorted_by(change => change.at),
+    after_each_got,
     start: Clock.monotonic(),
     first_missing: held,
   }

@@ -1,4 +1,5 @@
-import ./office { Change, Line }
+import ./office { Change, Line, Shift }
+import ./protocol { Buffer }
 
 const megabyte = 1_000_000
 
@@ -33,6 +34,24 @@ test "a change to the same buffer changes nothing" {
   changes = List.filled_by(500, n => Change { at: 30ms * n, buffer: megabyte })
   expect office.run(12 * megabyte, megabyte, [dsl, lte], changes: changes)
     == office.run(12 * megabyte, megabyte, [dsl, lte])
+}
+
+test "a longer delay is noticed, however often the buffer changes" {
+  shift = Shift { at: 2s, bytes_per_second: 4 << 20, delay: 300ms }
+  lines = [Line { bytes_per_second: 4 << 20, delay: 10ms, shift }]
+  sizes = each(2, 4096)  // It takes two by turns, or keeps growing.
+  buffers: List<Buffer> = List.filled_by(4096, n => (8 << 20) + (n + 1) % sizes * 16_384)
+  changes = List.filled_by(4096, n => Change { at: 10ms * n, buffer: buffers[n] })
+  expect office.run(64 << 20, 8 << 20, lines, changes: changes).elapsed <= 32s
+  expect office.run(64 << 20, 8 << 20, lines, after_each_got: buffers).elapsed <= 32s
+}
+
+test "a link that was slow at first is tried again, though new room keeps being taken back" {
+  lines = [lte, Line { ..dsl, stalls_at: 0s, resumes_at: 3s }]
+  changes =
+    List.filled_by(12_000, n => Change { at: 10ms * (n / 2), buffer: (264 - n % 2 * 8) << 10 })
+  expect office.run(12 * megabyte, 256 << 10, lines, changes: changes).elapsed
+    < office.run(12 * megabyte, 256 << 10, lines).elapsed + 1s
 }
 
 test "a link that would hold up the rest is given little" {
