@@ -46,6 +46,13 @@ pub type Download { pub readonly ledger: Ledger, pub readonly links: List<Link> 
   claim every method except [take_range] {
     every index: Size { @bytes_sent_on(index) == (old self).bytes_sent_on(index) }
   }
+  // A connection only counts as probed once it's been sent a piece. So nothing that's planned or
+  // taken back, and no change of buffer, can put off measuring it.
+  claim every method except [join, take_range] {
+    @links.size == old @links.size and every index, was in old @links {
+      @links[index].probed_at == was.probed_at
+    }
+  }
   // Only a dispatch gives a link a piece, or gives up on one.
   claim every method except [dispatch, rescue_gap, assign_waiting] {
     every index, link in @links {

@@ -202,6 +202,33 @@ test "a link that slows, to any speed, costs little more than one that stops" (
   }
 }
 
+test "a buffer that keeps changing costs little more than the smallest of its sizes" (
+  first_speed: Speed,
+  first_delay: Tenths,
+  after: Steady,
+  at: Tenths,
+  other: Steady?,
+  doublings: Doublings,
+  extra_pieces: [u8; 3],
+) {
+  (later, smallest) = (after.line(), 64 << (10 + doublings))
+  shift = Shift { at: 200ms * at, bytes_per_second: later.bytes_per_second, delay: later.delay }
+  var lines: List<Line> = [
+    Line { bytes_per_second: first_speed * 200_000, delay: 5ms + 10ms * first_delay, shift },
+  ]
+  if other is some(steady) { lines.push(steady.line()) }
+  size = bytes_within(20s, smallest, [later])
+  limit = office.run(size, smallest, lines).elapsed * 11 / 10 + 3s
+
+  sizes = extra_pieces.map(extra => smallest + Int(extra) * 16_384) + [smallest]
+  buffers: List<Buffer> = List.filled_by(2000, n => sizes[n % 4])
+  expect office.run(size, smallest, lines, after_each_got: buffers).elapsed < limit
+  for (interval, at_once) in [(30ms, 1), (700ms, 1), (100ms, 4)] {
+    changes = List.filled_by(2000, n => Change { at: interval * (n / at_once), buffer: buffers[n] })
+    expect office.run(size, smallest, lines, changes: changes).elapsed < limit
+  }
+}
+
 // What they do waste is the odd piece that a slow or far link is sent so that it can be measured.
 test "steady links waste next to nothing, however unequal they are" {
   var lines = List<Line>(), pieces = 0
