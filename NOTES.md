@@ -14,6 +14,7 @@
 8. I'm never sent a byte that I said I hold.
 9. Changing my buffer affects nobody else's download.
 10. A link that slows down delays my download little more than if it had stopped.
+11. Changing my buffer, however often, makes my download little slower than keeping the smallest of those buffers.
 
 ## Other rules
 - There's no sign-in or encryption. Anyone who can reach the port may fetch or check any file in the served folder.
@@ -22,11 +23,11 @@
 - The piece at the gap counts against the buffer too. A piece is a 32nd of the buffer that the download began with, from 1 to 16 KiB, and never more than that buffer. Pieces are cut from the first byte that the client doesn't hold. The window is as many pieces as fit in the current buffer, up to 1,024 (16 MiB at most).
 - A new buffer has to hold the first piece that's still missing. That's a full piece, unless only the file's last is left.
 - After a change to a smaller buffer, pieces that were already sent still have to be confirmed, and are credited as usual. Those that were only planned wait until there's room.
-- New room is scheduled at once, by rule 4, so a link that already has all that its measured speed allows takes no more until it confirms. One that's emptying to be measured puts that off for 10 s.
+- New room is scheduled at once, by rule 4, so a link that already has all that its measured speed allows takes no more until it confirms. Nor does one that has begun to empty so that it can be measured, until it's empty.
 - A `buffer` line is one whose first word is `buffer`. If it's malformed, too long or has an N over 63 bits, it gets `bad buffer`. Its answer leaves out any leading zeros.
 - Each change that's accepted is answered on its own connection, before the summary or an error. A link that's owed 1,024 answers isn't read until it takes some, so its confirmations wait too.
 - Arrival is measured by when the server hears the confirmation, so that also decides which of two copies gets the credit.
-- The one exception to rule 4: a link that's new, or has been given nothing for 10 s, gets the least urgent piece, so that it can be measured. A busy link empties once every 10 s, to have its round trip measured again.
+- The one exception to rule 4: a link that's new, or has been sent nothing for 10 s, gets the least urgent piece, so that it can be measured. A busy link empties once every 10 s, from its next confirmation on, to have its round trip measured again.
 - A link holds up the rest when it carries the gap and nothing else can be sent. It's rescued if its piece should take over twice as long as on another link plus 200 ms, or is 5 s late while another link is idle. All its pieces are then offered to the others, and it's given no more until it confirms one.
 - A link has slowed if, at its last confirmation, its next piece had been out for over four round trips plus 200 ms, going by its round trip when it was given that piece. If such a link holds up the rest, it's also rescued when its last piece should come over 200 ms after another link's next one.
 - A link that has a piece to confirm, and confirms nothing for 60 s, is closed, however many `buffer` lines it sends.

@@ -49,9 +49,8 @@ pub type Download { pub readonly ledger: Ledger, pub readonly links: List<Link> 
   // A connection only counts as probed once it's been sent a piece. So nothing that's planned or
   // taken back, and no change of buffer, can put off measuring it.
   claim every method except [join, take_range] {
-    @links.size == old @links.size and every index, was in old @links {
-      @links[index].probed_at == was.probed_at
-    }
+    @links.size == old @links.size
+      and every index, was in old @links { @links[index].probed_at == was.probed_at }
   }
   // Only a dispatch gives a link a piece, or gives up on one.
   claim every method except [dispatch, rescue_gap, assign_waiting] {
@@ -130,7 +129,7 @@ pub fn Download.lose(edit self, index: Size) {
   link.sent_flights = 0
 }
 
-pub fn Download.set_buffer(edit self, buffer: Buffer, now: MonotonicTime) fails Refusal {
+pub fn Download.set_buffer(edit self, buffer: Buffer) fails Refusal {
   claim if fails { identical(self, old self) } else { @ledger.buffer == buffer }
 
   // It's only refused if a piece that may still have to be sent wouldn't fit.
@@ -146,13 +145,9 @@ pub fn Download.set_buffer(edit self, buffer: Buffer, now: MonotonicTime) fails 
         == (was.connection, was.status, was.confirmed_at)
   }
 
-  old_end = @ledger.window_end()
   @ledger.set_buffer(buffer)
   end = @ledger.window_end()
-  for edit link in @links {
-    link.withdraw_from(end)
-    if end > old_end { link.put_off_probe(now) }  // New room mustn't wait for a confirmation.
-  }
+  for edit link in @links { link.withdraw_from(end) }
 }
 
 pub fn Download.is_deserted(self) -> Bool { @links.all(link => link.status is :lost) }
@@ -381,8 +376,7 @@ pub fn Download.take_range(edit self, index: Size) -> Range? {
   edit link = @links[index]
   flight = try link.flights.get(link.sent_flights)
   range = @ledger.layout.range(flight.piece)
-  link.sent_flights += 1
-  link.sent_bytes += range.size()
+  link.mark_sent(range.size())
   range
 }
 

@@ -102,7 +102,7 @@ test "a larger buffer makes room for more pieces of the same size, up to 1,024" 
   var download = Download(1 << 30, 1024)
   _ = download.join("dsl")
   download.dispatch(Clock.monotonic())
-  download.set_buffer(Int.max_value(), Clock.monotonic())
+  download.set_buffer(Int.max_value())
   _ = download.join("lte")
   download.drain(1)
   expect download.ledger.gap == 0
@@ -111,10 +111,10 @@ test "a larger buffer makes room for more pieces of the same size, up to 1,024" 
 
 test "a smaller buffer takes back the pieces that aren't sent yet, until there's room" {
   var download = with_links(["dsl", "lte"])
-  download.set_buffer(1024, Clock.monotonic())
+  download.set_buffer(1024)
   download.dispatch(Clock.monotonic())
   expect download.send_all(0) == [0] and download.send_all(1) == []
-  download.set_buffer(4096, Clock.monotonic())
+  download.set_buffer(4096)
   download.dispatch(Clock.monotonic())
   expect (download.send_all(0) + download.send_all(1)).sorted() == [1024, 2048, 3072]
 }
@@ -122,7 +122,7 @@ test "a smaller buffer takes back the pieces that aren't sent yet, until there's
 test "pieces that were sent beyond a smaller buffer are credited, and aren't sent again" {
   var download = with_links(["dsl", "lte"])
   sent = [download.send_all(0), download.send_all(1)]
-  download.set_buffer(1024, Clock.monotonic())
+  download.set_buffer(1024)
   for link in [1, 0] {
     for offset in sent[link] {
       download.dispatch(Clock.monotonic())
@@ -139,11 +139,11 @@ test "a buffer has to hold the first missing piece, which may be the file's shor
   _ = download.join("dsl")
   download.dispatch(Clock.monotonic())
   expect download.send_all(0) == [0]
-  expect download.set_buffer(1023, Clock.monotonic()) fails :bad_buffer
+  expect download.set_buffer(1023) fails :bad_buffer
   download.confirm(0, 0, Clock.monotonic())
-  expect download.set_buffer(5, Clock.monotonic()) fails :bad_buffer
+  expect download.set_buffer(5) fails :bad_buffer
   expect download.ledger.buffer == 1024
-  download.set_buffer(6, Clock.monotonic())
+  download.set_buffer(6)
   download.drain(0)
   expect download.ledger.is_complete()
 }

@@ -47,15 +47,17 @@ pub fn Link.needs_probe(self, now: MonotonicTime) -> Bool { @flights.is_empty() 
 
 fn Link.is_stale(self, now: MonotonicTime) -> Bool { now - @probed_at >= probe_interval }
 
-// How many more pieces it can be given now. A busy link that's due for a probe has to empty first.
-pub fn Link.room(self, now: MonotonicTime) -> Size {
-  if @is_stale(now) and not @flights.is_empty() { return 0 }
-  max(@gauge.allowance - @flights.size, 0)
+// How many more pieces it can be given now.
+pub fn Link.room(self) -> Size {
+  claim if @flights.is_empty() { result > 0 }
+
+  if @is_emptying() { 0 } else { max(@gauge.allowance - @flights.size, 0) }
 }
 
-// A link that's emptying for a probe can be given pieces again, until its next one is due.
-pub fn Link.put_off_probe(edit self, now: MonotonicTime) {
-  if @is_stale(now) and not @flights.is_empty() { @probed_at = now }
+// A busy link that's due for a probe has to empty first. That begins at its next confirmation, so
+// until then it can still use new room.
+fn Link.is_emptying(self) -> Bool {
+  @is_stale(@confirmed_at) and @flights.first() is some(oldest) and oldest.given_at < @confirmed_at
 }
 
 // When the first `count` flights should all have been confirmed. A link that's overdue is expected
@@ -86,8 +88,16 @@ pub fn Link.new_flight(self, piece: Size, now: MonotonicTime) -> Flight {
 }
 
 pub fn Link.give(edit self, piece: Size, now: MonotonicTime) {
-  if @flights.is_empty() { @probed_at = now }
   @flights.push(@new_flight(piece, now))
+}
+
+// The connection starts on the next flight. A probe only counts from here, since until now a
+// smaller buffer could take it back.
+pub fn Link.mark_sent(edit self, bytes: Size) {
+  given_at = @flights[@sent_flights].given_at
+  if @sent_flights == 0 and @confirmed_at <= given_at { @probed_at = given_at }
+  @sent_flights += 1
+  @sent_bytes += bytes
 }
 
 // Takes back the pieces from `first` on, unless the connection has started on them.

@@ -28,8 +28,8 @@ fn Line.speed_and_delay(self, now: Duration) -> (Int, Duration) {
   (@bytes_per_second, @delay)
 }
 
-// The client changes its buffer, and the server hears of it at this time. Changes with the same time
-// arrive together, so nothing is sent between them.
+// The client changes its buffer, and the server hears of it at this time. Changes with the same
+// time arrive together, so nothing is sent between them.
 pub data Change { at: Duration, buffer: Buffer }
 
 pub data Outcome { elapsed: Duration, summary: List<Contribution> }
@@ -71,7 +71,7 @@ data Office {
   download: Download,
   wires: List<Wire>,
   buffer: Buffer,
-  changes: List<Change>,  // those still to come, soonest first
+  changes: List<Change>,         // those still to come, soonest first
   after_each_got: List<Buffer>,  // the buffers still to be asked for, one with each confirmation
   start: MonotonicTime,
   now: Duration = 0s,
@@ -109,7 +109,7 @@ fn Office.take_event(edit self, index: Size) {
 // The server plans after each line, even if it hears the next before it sends anything.
 fn Office.change_buffer(edit self, buffer: Buffer) {
   @buffer = buffer
-  @download.set_buffer(buffer, @start + @now)
+  @download.set_buffer(buffer)
   @download.dispatch(@start + @now)
 }
 

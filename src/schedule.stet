@@ -25,8 +25,9 @@ spec fn are_current(bids: [Bid], links: [Link], picks: [Size], now: MonotonicTim
     bid.link < links.size
       and links[bid.link].is_active()
       and bid.arrival == arrival_behind(links[bid.link], won, now)
-      and bid.room == max(links[bid.link].room(now) - won, 0)
+      and bid.room == max(links[bid.link].room() - won, 0)
       and bid.needs_probe == (won == 0 and links[bid.link].needs_probe(now))
+      and (bid.room > 0 or not bid.needs_probe)
   }
 }
 
@@ -70,7 +71,7 @@ fn bids_of(links: [Link], now: MonotonicTime) -> List<Bid> {
     bids.push(Bid {
       link: index,
       arrival: link.next_arrival(now),
-      room: link.room(now),
+      room: link.room(),
       needs_probe: link.needs_probe(now),
     })
   }
@@ -193,7 +194,7 @@ spec fn handed_out(
   piece = waiting.get(earlier.size) else return []
   link = links.get(pick) else return []
   handed_out(links, waiting, earlier, now)
-    + if earlier.count_of(pick) < link.room(now) { [Assignment { piece, link: pick }] } else { [] }
+    + if earlier.count_of(pick) < link.room() { [Assignment { piece, link: pick }] } else { [] }
 }
 
 // Whether `assignments` gives each waiting piece to the link that should deliver it soonest. A tie
@@ -219,7 +220,7 @@ spec fn explains(
     and assignments == handed_out(links, waiting, picks, now)
     and (picks.size == waiting.size
       or (picks.size < waiting.size and every index, link in links {
-        if link.is_active() { picks.count_of(index) >= link.room(now) }
+        if link.is_active() { picks.count_of(index) >= link.room() }
       }))
 }
 

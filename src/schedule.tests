@@ -258,8 +258,9 @@ test "what's left of a file is scheduled and rescued just as a whole file of tha
 // A link that has just had a piece confirmed after `round_trip`.
 fn measured(round_trip: Duration) -> Link {
   now = Clock.monotonic()
-  var link = Link { name: "line", sent_flights: 1 }
+  var link = Link { name: "line" }
   link.give(0, now - round_trip)
+  link.mark_sent(1024)
   _ = link.land(now)
   link
 }
@@ -274,7 +275,13 @@ test "a slow link skips the pieces that a full, quick one will deliver sooner" {
 test "a busy link empties every ten seconds, so that a longer delay is noticed" {
   var link = measured(10ms)
   now = Clock.monotonic()
-  link.give(1, now)
-  expect link.room(now + 9s) == 2
-  expect link.room(now + 10s) == 0
+  for piece in 1..=3 {
+    link.give(piece, now)
+    link.mark_sent(1024)
+  }
+
+  _ = link.land(now + 9s)
+  expect link.room() == 2
+  _ = link.land(now + 10s)
+  expect link.room() == 0
 }

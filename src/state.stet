@@ -275,7 +275,7 @@ pub fn State.set_buffer(edit self, edit tx: Tx, place: Place, buffer: Buffer) {
   if not @is_running(place) { return }
   @check_silence(place)  // A stream of these lines could keep `check_progress` from being called.
   edit download = @entries.at_to_edit(place.id).download
-  download.set_buffer(buffer, Clock.monotonic())
+  download.set_buffer(buffer)
   dispatch(edit download, edit tx, place.id)
   for index, link in download.links {
     if link.flights.is_empty() { tx.wake_all(news_for(place.id, index)) }  // See `is_wait_over`.
