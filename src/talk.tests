@@ -368,3 +368,50 @@ test "a shutdown ends a link that isn't being read, at once"
     expect not is_running(place)
   })
 }
+
+// Stops reading once the server has more to send than the network holds. Returns the download's id.
+fn Wire.fall_behind(edit self, confirmed: Int = 15) -> Text {
+  id = second_word(@next_line())
+  expect @confirm(1ms, confirmed) is none
+  _ = tasks.sleep(1s)
+  id
+}
+
+// Reads whole pieces and lines up to a clean close. Returns the lines that aren't pieces.
+fn Wire.read_to_end(edit self) -> List<Text> {
+  loop {
+    outcome = Net.read(@socket, edit @unread, 64 << 10)
+    if outcome is :closed { break }
+    expect outcome is :ok(_)
+  }
+
+  var lines = List<Text>()
+  while not @unread.is_empty() {
+    line = @next_line()
+    if line.starts_with("error ") { expect @unread.is_empty() }
+    if not line.starts_with("piece ") { lines.push(line) }
+  }
+
+  lines
+}
+
+test "a busy link that's refused gets its pieces, its answer and then the error" {
+  with_server(() => {
+    var dsl = Wire("get dsl 1000000 map")
+    _ = dsl.fall_behind()
+    dsl.send("buffer 65536\nbuffer 8192\n")
+    _ = tasks.sleep(1s)
+    expect dsl.read_to_end() == ["buffer 65536", "error bad buffer"]
+  })
+}
+
+test "the other links don't wait for a refused one to be read" {
+  with_server(() => {
+    var dsl = Wire("get dsl 1000000 map")
+    var lte = Wire("join lte {dsl.fall_behind()}")
+    refused_at = Clock.monotonic()
+    dsl.send("buffer 8192\n")
+    expect lte.confirm(1ms) == "done" and Clock.monotonic() - refused_at < 100ms
+    expect dsl.read_to_end() == ["error bad buffer"]
+  })
+}

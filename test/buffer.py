@@ -84,16 +84,73 @@ def a_flood_that_is_never_read_leaves_others_alone(server):
         assert server.wait(1) == 0
 
 
+class Link:
+    """A blocking link, so that the test decides when it's read."""
+
+    def __init__(self, request):
+        self.socket = socket.create_connection(("127.0.0.1", PORT), timeout=30)
+        self.input = self.socket.makefile("rb")
+        self.send(request)
+        self.id = self.input.readline().split()[1].decode()
+
+    def send(self, lines):
+        self.socket.sendall(f"{lines}\n".encode())
+
+    def read(self, pieces=None):
+        """Confirms so many pieces, or all up to a clean close. Returns the lines after them."""
+        count, lines = 0, []
+        while count != pieces and (line := self.input.readline().decode()):
+            if line.startswith("piece "):
+                assert not lines and self.input.read(PIECE) == bytes(PIECE)
+                self.send(f"got {line.split()[1]}")
+                count += 1
+            else:
+                lines.append(line.removesuffix("\n"))
+        return lines
+
+
+def busy_link():
+    link = Link(f"get a {16 * MB} zeros")
+    assert link.read(1000) == []
+    time.sleep(0.2)
+    return link
+
+
+def a_busy_link_is_told_why_it_was_refused(_server):
+    for lines, replies in [
+        ("buffer 8192", ["error bad buffer"]),
+        ("buffer 65536\nbuffer 2k", ["buffer 65536", "error bad buffer"]),
+        ("got 1", ["error bad confirmation"]),
+        ("got " + "0" * 64 * MB, ["error bad request"]),
+    ]:
+        link = busy_link()
+        link.send(lines)
+        time.sleep(0.2)
+        assert link.read() == replies
+
+
+def another_link_finishes_before_a_refused_one_is_read(_server):
+    a = busy_link()
+    b = Link(f"join b {a.id}")
+    a.send("buffer 8192")
+    *summary, last = b.read()
+    assert [line.split()[1:4] for line in summary] == [["a", "useful", "16384000"], ["b", "useful", "50724864"]]
+    assert last == "done" and a.read() == ["error bad buffer"]
+
+
 def main():
     os.mkdir("files")
     for name, contents in [("hello.txt", b"hello\n"), ("medium", random.Random(1).randbytes(8 * MB + 1))]:
         with open(f"files/{name}", "wb") as file:
             file.write(contents)
     make_zeros("large", 512 * MB + 1)
+    make_zeros("zeros", 64 * MB)
     for check in [
         the_most_links_swing_between_the_smallest_and_largest_buffers,
         no_piece_after_an_answer_is_beyond_its_buffer,
         a_flood_that_is_never_read_leaves_others_alone,
+        a_busy_link_is_told_why_it_was_refused,
+        another_link_finishes_before_a_refused_one_is_read,
     ]:
         start = time.monotonic()
         with running_server() as server:
