@@ -415,3 +415,81 @@ test "the other links don't wait for a refused one to be read" {
     expect dsl.read_to_end() == ["error bad buffer"]
   })
 }
+
+table Mistake  | line: Text                   | reason: Str {
+  small_buffer | "buffer 8192"                | "bad buffer"
+  odd_buffer   | "buffer 2k"                  | "bad buffer"
+  long_buffer  | "buffer " + "1".repeat(9000) | "bad buffer"
+  wrong_offset | "got 1"                      | "bad confirmation"
+  unknown_line | "hello"                      | "bad confirmation"
+  long_line    | "got " + "0".repeat(200_000) | "bad request"
+}
+
+test "whatever is refused, a client that reads on gets whole pieces, its answers and the error" (
+  confirmed: Pieces,
+  changes: List<(u16, Bool)>,
+  mistake: Mistake?,
+  closes: Bool,
+  pause: Seconds,
+) {
+  with_server(() => {
+    var dsl = Wire("get dsl 1000000 map"), expected = List<Text>()
+    _ = dsl.fall_behind(confirmed)
+    for (extra, waits) in changes {
+      line = "buffer {piece_size + Int(extra) * 16}"
+      dsl.send("{line}\n")
+      expected.push(line)
+      if waits { _ = tasks.sleep(1ms) }
+    }
+
+    if mistake is some(made) {
+      dsl.send("{made.line}\nbuffer 65536\n")
+      expected.push("error {made.reason}")
+    }
+
+    if closes or mistake is none { Net.shutdown(dsl.socket) }
+    _ = tasks.sleep(1s * pause)
+    expect dsl.read_to_end() == expected
+  })
+}
+
+test "an answer or an error that has to wait for room comes once, and whole" {
+  with_server(() => {
+    var dsl = Wire("get dsl 1000000 map")
+    _ = tasks.sleep(1s)
+
+    // With the two pieces, this many answers are around what the network holds.
+    lines = List.filled_by(each(2178..2186), n => "buffer {1_000_000 + n}")
+    mistake = each(Mistake.wrong_offset, Mistake.long_line)
+    dsl.send(lines.join("\n") + "\n")
+    _ = tasks.sleep(1s)
+    dsl.send("{mistake.line}\n")
+    _ = tasks.sleep(30s)
+    expect dsl.read_to_end() == lines + ["error {mistake.reason}"]
+  })
+}
+
+test "a refused link that isn't read is closed within four minutes, whatever it sends" {
+  with_server(() => {
+    var dsl = Wire("get dsl 1000000 map")
+    _ = dsl.fall_behind()
+    for _ in 0..241 {
+      _ = Net.write(dsl.socket, "got 1\n")
+      _ = tasks.sleep(1s)
+    }
+
+    expect Disk.open_count() == 0
+  })
+}
+
+test "a shutdown doesn't wait for a refused link to be read"
+    with Signal = FakeSignal { at_ms: 10_000 } {
+  started = Clock.monotonic()
+  with_server(() => {
+    var dsl = Wire("get dsl 1000000 map")
+    _ = dsl.fall_behind()
+    dsl.send("got 1\n")
+    _ = tasks.uncanceled(10s, () => tasks.sleep(started + 10_200ms - Clock.monotonic()))
+    expect Disk.open_count() == 0
+  })
+}
