@@ -15,6 +15,7 @@
 9. Changing my buffer affects nobody else's download.
 10. A link that slows down delays my download little more than if it had stopped.
 11. Changing my buffer, however often, makes my download little slower than keeping the smallest of those buffers.
+12. If a line of mine is refused and I read on in time, I get whole pieces, every answer that I'm owed, and then the error.
 
 ## Other rules
 - There's no sign-in or encryption. Anyone who can reach the port may fetch or check any file in the served folder.
@@ -32,6 +33,7 @@
 - A link has slowed if, at its last confirmation, its next piece had been out for over four round trips plus 200 ms, going by its round trip when it was given that piece. If such a link holds up the rest, it's also rescued when its last piece should come over 200 ms after another link's next one.
 - A link that has a piece to confirm, and confirms nothing for 60 s, is closed, however many `buffer` lines it sends.
 - The summary, or an error, follows the pieces that are already on their way down a link. The server waits at least 4 minutes for those while the link confirms one each minute, and a link that needs longer may be reset.
+- A link whose line is refused, or that closes its sending side, drops out of its download at once, and whatever else it sends is ignored. It still gets the pieces on their way and its answers, within the same 4 minutes. One that times out, or meets a shutdown, while a write is waiting for it is reset.
 - A piece counts as sent, and so as unconfirmed, once its connection starts on it, even if it's then cut short or can't be read.
 - A download has at most 32 link names. A finished one can't be joined, so a small file's later links may get `no such download`.
 - Symbolic links aren't followed. They, folders and files that the server may not read all get `no such file`. Names that start with a dot are served. A name that isn't UTF-8 gets `bad request`.

@@ -67,7 +67,7 @@ pub type State {
     every place: Place { @owed(place) == (old self).owed(place) }
   }
   // Only the loss of a link ends a download.
-  claim every method except [leave, visit_tables] {
+  claim every method except [leave, lose, visit_tables] {
     every id: Text {
       if (old @entries).has(id) { @entries.has(id) }
     }
@@ -147,30 +147,40 @@ pub fn State.join(edit self, edit tx: Tx, id: Str, version: Version, link: LinkN
 
 // A connection that has already left, or been replaced, changes no download.
 pub fn State.leave(edit self, edit tx: Tx, place: Place) {
-  // While another link is here, the download stays, with all that's been delivered and credited.
-  claim every id: Text {
-    if (old @entries).get(id) is some(was) {
+  claim @keeps_all_but(old self, place) and not @holds(place)
+  claim every other: Place {
+    @owed(other) == if other == place { [] } else { (old self).owed(other) }
+  }
+
+  @unanswered.remove(place)
+  @lose(edit tx, place)
+}
+
+// Takes a connection out of its download, but keeps the answers that it owes until it leaves.
+pub fn State.lose(edit self, edit tx: Tx, place: Place) {
+  claim @keeps_all_but(old self, place) and not @holds(place)
+
+  if not @holds(place) { return }
+  edit download = @entries.at_to_edit(place.id).download
+  download.lose(place.seat.link)
+  tx.wake_all(place.news())
+  if download.is_deserted() {
+    @entries.remove(place.id)
+  } else {
+    dispatch(edit download, edit tx, place.id)
+  }
+}
+
+// While another link is here, the download stays, with all that's been delivered and credited.
+spec fn State.keeps_all_but(self, before: State, place: Place) -> Bool {
+  every id: Text {
+    if before.entries.get(id) is some(was) {
       if id != place.id or any index, link in was.download.links {
         index != place.seat.link and link.status is not :lost
       } {
         @entries.get(id) is some(entry) and identical(entry.download.ledger, was.download.ledger)
       }
     }
-  }
-
-  claim not @holds(place)
-  claim every other: Place {
-    @owed(other) == if other == place { [] } else { (old self).owed(other) }
-  }
-
-  @unanswered.remove(place)
-  if not @holds(place) { return }
-  edit download = @entries.at_to_edit(place.id).download
-  download.lose(place.seat.link)
-  if download.is_deserted() {
-    @entries.remove(place.id)
-  } else {
-    dispatch(edit download, edit tx, place.id)
   }
 }
 

@@ -161,11 +161,11 @@ fn carry(edit connection: listener.Connection, place: Place, reader: Reader) {
   connection.send(protocol.greeting(place.id, reader.source.version.size))
   connection.flush()
   socket = connection.socket
-  _ = tasks.all(
-    () => read_confirmations(edit connection, place),
+  (ending, _) = tasks.all(
+    () => listen(edit connection, place),
     () => tasks.cancel_when(
       () => send_pieces(socket, place, reader),
-      () => limit_last_write(place),
+      () => limit_last_write(socket, place),
     ),
   ) catch failure {
     // The link leaves first, so that its pieces go to the others while this write waits.
@@ -176,7 +176,35 @@ fn carry(edit connection: listener.Connection, place: Place, reader: Reader) {
   }
 
   if tasks.is_canceled() { fail listener.EndReason.aborted }
-  connection.send(shared_state.read(Shared, state => state.summary(place)).lines())
+  match ending {
+    :over => connection.send(shared_state.read(Shared, state => state.summary(place)).lines())
+    :refused(refusal) =>
+      tasks.cancel_when(() => write(socket, refusal.line()), () => limit_last_write(socket, place))
+    :closed => fail listener.EndReason.closed
+  }
+}
+
+// Why a link's lines are no longer read. It's `over` if the file is complete, or it was replaced.
+type Ending = over | refused(Refusal) | closed
+
+// A failure would cancel the sending task, perhaps partway through a piece. So if the client may
+// read on, its link just drops out of the download, and that task finishes what it owes.
+fn listen(edit connection: listener.Connection, place: Place) -> Ending {
+  read_confirmations(edit connection, place) catch failure {
+    ending: Ending = match failure {
+      Refusal(refusal) if refusal is not :timed_out => :refused(refusal)
+      listener.EndReason(:too_long) => :refused(:bad_request)
+      listener.EndReason(:closed) => :closed
+      else => fail failure
+    }
+
+    // Once a link's part is over, `discard_input` may have taken some of this line.
+    if not is_running(place) { return :over }
+    shared_state.change(Shared, (state, tx) => state.lose(edit tx, place))
+    return ending
+  }
+
+  :over
 }
 
 // A failure stops the sending task, which may not have answered the lines that came before it.
@@ -261,9 +289,24 @@ fn take_line(edit connection: listener.Connection) -> List<u8>? {
 
 // A client's system only takes data in large steps, so a write to a slow link can wait for minutes.
 // Its confirmations say whether it's alive, and a write only needs a limit once those aren't read.
-fn limit_last_write(place: Place) {
+// From then on nothing else notices a shutdown, so this returns for that too.
+fn limit_last_write(socket: net.ConnId, place: Place) {
   _ = place.news().wait_until(forever, () => not is_running(place))
-  _ = tasks.sleep(last_write_timeout)
+  tasks.limit_waits(
+    last_write_timeout,
+    () => tasks.cancel_when(wait_for_shutdown, () => discard_input(socket)),
+  )
+}
+
+fn wait_for_shutdown() {
+  while tasks.sleep(idle_check_interval) is :woke and not listener.is_draining() {}
+}
+
+// A client may not read until it has sent all that it has, such as the rest of a very long line.
+fn discard_input(socket: net.ConnId) {
+  var input = List<u8>()
+  while Net.read(socket, edit input, protocol.max_line_size) is :ok(_) { input.clear() }
+  _ = tasks.sleep(forever)
 }
 
 fn has_news(place: Place) -> Bool { shared_state.read(Shared, state => state.has_news(place)) }

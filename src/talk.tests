@@ -465,7 +465,9 @@ test "an answer or an error that has to wait for room comes once, and whole" {
     _ = tasks.sleep(1s)
     dsl.send("{mistake.line}\n")
     _ = tasks.sleep(30s)
-    expect dsl.read_to_end() == lines + ["error {mistake.reason}"]
+    replies = dsl.read_to_end()
+    expect replies[0].starts_with("download ")
+    expect replies[1..] == lines + ["error {mistake.reason}"]
   })
 }
 
