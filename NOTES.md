@@ -20,7 +20,7 @@
 ## Other rules
 - There's no sign-in or encryption. Anyone who can reach the port may fetch or check any file in the served folder.
 - A download is forgotten with its last link. Resuming is the way back, and starts a new download that affects no other.
-- A rename doesn't end a download, and a file that's open for writing is served. So rules 5 and 7 miss the edits that README.md lists.
+- One rename doesn't end a download, and a file that's open for writing is served. So rules 5 and 7 miss the edits that README.md lists.
 - The piece at the gap counts against the buffer too. A piece is a 32nd of the buffer that the download began with, from 1 to 16 KiB, and never more than that buffer. Pieces are cut from the first byte that the client doesn't hold. The window is as many pieces as fit in the current buffer, up to 1,024 (16 MiB at most).
 - A new buffer has to hold the first piece that's still missing. That's a full piece, unless only the file's last is left.
 - After a change to a smaller buffer, pieces that were already sent still have to be confirmed, and are credited as usual. Those that were only planned wait until there's room.
@@ -37,7 +37,8 @@
 - A piece counts as sent, and so as unconfirmed, once its connection starts on it, even if it's then cut short or can't be read.
 - A download has at most 32 link names. A finished one can't be joined, so a small file's later links may get `no such download`.
 - Symbolic links aren't followed. They, folders and files that the server may not read all get `no such file`. Names that start with a dot are served. A name that isn't UTF-8 gets `bad request`.
-- If the file is edited during a download, each link ends with `file changed` at its next piece. A change of its permissions, owner or hard links counts as an edit. If it's replaced by a rename, moved or removed, open links finish the old version, and no more can join. So too if a folder above it is moved. But these can't be told from an edit: a second move of the file, a move after its folder's, and, rarely, a removal that's under way just as a read first notices a move.
+- If the file is edited during a download, each link ends with `file changed` at its next piece. A change of its permissions, owner, times or hard links counts as an edit.
+- Open links finish if all that happens is that the file is moved once, replaced by a rename or removed, or that a folder above it is moved. They get the version that they opened, and no more can join. Anything more, other than reading it, may end the download with `file changed`, and the client should then resume.
 - A change to the file during a check counts as one during a download. The check and the download after it count as one, so a move in each is a second move.
 - A check has no time limit, and its time counts neither as the link's silence nor toward its measured speed. Its memory doesn't grow with HAVE, and other callers are served meanwhile.
 - A check stops within 5 s of the client closing its connection. As in a download, closing just the sending side counts.

@@ -61,6 +61,10 @@ It's the same as the server's if all of its size is held, with no pieces:
 
 A copy that isn't the start of the server's file gets `error file differs`, and has to be fetched again from byte 0.
 
+## Moving a file that's being downloaded
+
+Open links finish if all that happens is that the file is moved once, replaced by a rename or removed, or that a folder above it is moved. Anything more, other than reading it, may end the download with `error file changed`, since a move can't always be told from an edit. For example, `mv sub/f f` is safe, but `mv sub/f f; rmdir sub` and `touch -a sub/f` aren't. The client should then resume, by the path that the file has now.
+
 ## The protocol
 
 The client opens one connection on each of its links. Lines end in LF, and numbers are decimal counts of bytes. test/run.py has a whole client.
@@ -155,7 +159,7 @@ The proofs share three limits:
 REVIEWS.md has two bugs that these tests miss: frequent changes of buffer can slow a link, and a busy link can be reset without its last answers or its error.
 
 - Measuring links and predicting arrivals, and so that a download does finish, and how fast. These run against modeled links that stall, pause and close (src/schedule.tests), and against generated joins, losses, reconnects and changes of buffer (src/state.tests). No real slow link has been tried.
-- Telling a rename of the file from an edit, or from a move of its folder, on a fake disk (src/source.tests) and a real one (test/run.py).
+- Telling a rename of the file from an edit, or from a move of its folder, on a fake disk (src/source.tests) and a real one (test/run.py and test/resume.py).
 - A check's `checking` lines, that it leaves room for other callers, that it stops on a close or a shutdown, and its memory. These run on a slow fake disk (src/talk.tests) and a real one (test/resume.py, up to 5 GiB, and 200 checks at once). That script also runs the commands under "Resuming and checking".
 - That new room is used at once, that `buffer` lines don't put off a timeout, and that answers which are still owed come before the summary or an error. Also that a flood of those lines takes little memory, and shares the one core like any other busy caller. These run on a simulated network (src/main.tests and src/talk.tests) and on real sockets (test/buffer.py, up to 32 links).
 - The rest of what's between the server's state and the network: reading and wording lines, matching each connection to its download, link and open file, noticing a lost or silent link, waking a link that has something to send, getting the last line to a slow link, and answering new callers under load. These run on a simulated network (src/main.tests, and src/talk.tests for slow readers) and on real sockets (test/run.py, up to 1 GiB over 32 links).

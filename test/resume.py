@@ -1,6 +1,7 @@
 #!/usr/bin/env python3
 """Resumes downloads and checks large files on the built server, with run.py's client."""
 import asyncio
+import hashlib
 import os
 import random
 import re
@@ -132,6 +133,62 @@ def a_shutdown_ends_checks_at_once(server):
     assert server.wait(10) == 0
 
 
+def confirm_to_the_end(link, lines):
+    """Returns the pieces' bytes, in the order that they came, and the other lines."""
+    contents, ending = b"", b""
+    for line in lines:
+        if line.startswith(b"piece "):
+            _, offset, size = line.split()
+            contents += lines.read(int(size))
+            link.sendall(b"got " + offset + b"\n")
+        else:
+            ending += line
+    return contents, ending
+
+
+def tidy_during_download(commands, before=":"):
+    """Runs `commands` after the first piece of sub/f. Returns its contents, the bytes received and the ending."""
+    contents = random.Random(1).randbytes(10_000)
+    subprocess.run(f"rm -rf sub old f g; mkdir sub; touch sub/f; {before}", shell=True, cwd="files", check=True)
+    with open("files/sub/f", "wb") as file:
+        file.write(contents)
+    time.sleep(0.05)  # A disk's clock only ticks every few milliseconds.
+    with socket.create_connection(("127.0.0.1", PORT), timeout=30) as link, link.makefile("rb") as lines:
+        link.sendall(b"get a 1024 sub/f\n")
+        assert lines.readline().startswith(b"download ") and lines.readline() == b"piece 0 1024\n"
+        first = lines.read(1024)
+        subprocess.run(commands, shell=True, cwd="files", check=True)
+        link.sendall(b"got 0\n")
+        rest, ending = confirm_to_the_end(link, lines)
+    return contents, first + rest, ending
+
+
+def one_move_or_removal_lets_a_download_finish(_server):
+    singles = ["mv sub/f f", "mv sub/f sub/g", "mv sub old", "echo new >f; mv f sub/f", "rm sub/f", "cksum sub/f >f"]
+    cases = [(commands, before) for commands in singles for before in [":", "ln sub/f g"]]
+    for commands, before in cases + [("rm -r sub", ":")]:
+        contents, received, ending = tidy_during_download(commands, before)
+        assert received == contents, (commands, before)
+        assert ending == b"link a useful 10000 duplicate 0 unconfirmed 0\ndone\n", (commands, before)
+
+
+def more_tidying_ends_a_download_and_a_resume_finishes_it(_server):
+    for commands, before, path in [
+        ("mv sub/f f; rmdir sub", ":", "f"),
+        ("mv sub/f sub/g; mv sub old", ":", "old/g"),
+        ("touch -a sub/f", ":", "sub/f"),
+        ("rm -r sub", "ln sub/f g", "g"),
+    ]:
+        contents, held, ending = tidy_during_download(commands, before)
+        assert (held, ending) == (contents[:1024], b"error file changed\n"), commands
+        with socket.create_connection(("127.0.0.1", PORT), timeout=30) as link, link.makefile("rb") as lines:
+            link.sendall(f"resume a 1024 1024 {hashlib.sha256(held).hexdigest()} {path}\n".encode())
+            assert lines.readline().startswith(b"download ") and lines.peek().startswith(b"piece 1024 1024\n")
+            rest, ending = confirm_to_the_end(link, lines)
+        assert held + rest == contents, commands
+        assert ending == b"held 1024\nlink a useful 8976 duplicate 0 unconfirmed 0\ndone\n", commands
+
+
 def the_readme_runs_as_shown(_server):
     with open(os.path.join(os.path.dirname(__file__), "../README.md")) as readme:
         section = readme.read().split("## Resuming and checking")[1].split("\n## ")[0]
@@ -159,6 +216,8 @@ def main():
         an_edit_ends_a_check,
         many_checks_leave_room_for_others_and_stop_when_closed,
         a_shutdown_ends_checks_at_once,
+        one_move_or_removal_lets_a_download_finish,
+        more_tidying_ends_a_download_and_a_resume_finishes_it,
         the_readme_runs_as_shown,
     ]:
         start = time.monotonic()
