@@ -1,7 +1,7 @@
 # Notes
 
 ## Open questions
-- Should a buffer be allowed to go below one piece? The ticket lets it be smaller, but keeps the pieces' size, so a piece that no longer fits would break rule 1 if it were sent, and rule 2 if it weren't. For now that change gets `error bad buffer`. Allowing it would mean cutting the pieces again.
+None.
 
 ## Rules that must always hold
 1. I'm never sent more ahead of a gap than my buffer holds. Once the server has heard a change, it starts on no piece that the new buffer has no room for.
@@ -22,7 +22,7 @@
 - A download is forgotten with its last link. Resuming is the way back, and starts a new download that affects no other.
 - One rename doesn't end a download, and a file that's open for writing is served. So rules 5 and 7 miss the edits that README.md lists.
 - The piece at the gap counts against the buffer too. A piece is a 32nd of the buffer that the download began with, from 1 to 16 KiB, and never more than that buffer. Pieces are cut from the first byte that the client doesn't hold. The window is as many pieces as fit in the current buffer, up to 1,024 (16 MiB at most).
-- A new buffer has to hold the first piece that's still missing. That's a full piece, unless only the file's last is left.
+- A new buffer has to hold the first piece that's still missing. That's a full piece, unless only the file's last is left. Pieces aren't cut again to fit a smaller one.
 - After a change to a smaller buffer, pieces that were already sent still have to be confirmed, and are credited as usual. Those that were only planned wait until there's room.
 - New room is scheduled at once, by rule 4, so a link that already has all that its measured speed allows takes no more until it confirms. Nor does one that has begun to empty so that it can be measured, until it's empty.
 - A `buffer` line is one whose first word is `buffer`. If it's malformed, too long or has an N over 63 bits, it gets `bad buffer`. Its answer leaves out any leading zeros.

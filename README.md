@@ -8,7 +8,9 @@ A TCP server that stripes one file across a caller's fast and slow connections. 
     mkdir -p tmp/files && echo hello > tmp/files/hello.txt
     tmp/main --listen 127.0.0.1:9000 --folder tmp/files
 
-Anyone who can reach the port can read every file in that folder, and nothing is encrypted. To try it, in another bash:
+Anyone who can reach the port can read every file in that folder, and nothing is encrypted. There's no limit for each caller, so one caller can take every connection, and the others then get `error server full`. Keep the port from strangers.
+
+To try it, in another bash:
 
     exec 3<>/dev/tcp/127.0.0.1/9000
     echo 'get dsl 65536 hello.txt' >&3; sleep 1; echo 'got 0' >&3; cat <&3
