@@ -95,9 +95,11 @@ A resume goes ahead if the file's first HAVE bytes, as they are now, have that d
 
 REASON is `bad request`, `bad confirmation`, `bad buffer`, `no such file`, `no such download`, `too many links`, `replaced`, `file changed`, `file differs`, `can't read file`, `timed out`, `server full` or `shutting down`.
 
-To use every link fully, make BUFFER more than the links' combined speed times the longest round trip. With less, a slow link is given little, since it would hold up the others.
+If a line is refused, read on. The pieces that are on their way come first, each whole, then any answers to `buffer` lines, then the error and a clean close. That link leaves the download at once, so those pieces earn it nothing and the other links don't wait for it. A client that doesn't read them within 4 minutes may be reset.
 
-The buffer can be changed at any time, and the last change that the server hears stands, whichever links come and go. Pieces keep the size that they began with, and at most 1,024 are out at once. So a download that began with 64 KiB has pieces of 2 KiB, and can use up to 2 MiB. A `buffer` line gets `error bad buffer` if it's malformed, or if N is too small for the first piece that's still missing, and the buffer then stays as it was. The line confirms nothing, and is ignored once the whole file is confirmed.
+To use every link fully, make BUFFER more than the links' combined speed times the longest round trip. With less, a slow link is given little, since it would hold up the others. A link that slows down during a download has its pieces sent again on the others, so it costs little more than one that stops.
+
+The buffer can be changed at any time and as often as you like, and the last change that the server hears stands, whichever links come and go. Pieces keep the size that they began with, and at most 1,024 are out at once. So a download that began with 64 KiB has pieces of 2 KiB, and can use up to 2 MiB. A `buffer` line gets `error bad buffer` if it's malformed, or if N is too small for the first piece that's still missing, and the buffer then stays as it was. The line confirms nothing, and is ignored once the whole file is confirmed.
 
 A smaller buffer can't recall the pieces that were already sent, so keep room for those and confirm them as usual. On the link that asked, they all come before the answer. On the others they may come after it.
 
@@ -140,10 +142,11 @@ The proofs share three limits:
 - The summary that a connection is handed has those counts for every link, and its held and useful bytes add up to the file's size. It has a held count exactly when the download was resumed.
 - A link's useful, duplicate and unconfirmed bytes add up to all that was handed to its connections, through any reconnects. None of them is negative.
 
-**Scheduling.** These take the server's predicted arrival times as given, and also its rules for how many pieces a link may hold and when it's due to be measured.
+**Scheduling.** These take the server's measured round trips and predicted arrival times as given, and also its rules for how many pieces a link may hold and when it's due to be measured.
 - Each time that it schedules, the waiting pieces are taken in order. Each goes to the link that's predicted to deliver it soonest, or waits if that link is full. Stalled links are left out, and the last waiting piece may instead go to a link that's due to be measured.
 - No link is given a piece that's delivered, or that's carried by a link that's neither lost nor stalled.
-- A link is marked as stalled exactly when it carries the gap, no piece is waiting, and it's as late as NOTES.md says a rescue takes. That never happens to the last working link.
+- A link is marked as stalled exactly when it carries the gap, no piece is waiting, and it's as late, or has slowed as much, as NOTES.md says a rescue takes. That never happens to the last working link.
+- The time at which a connection was last measured only moves when it's sent a piece. No change of buffer alters it.
 
 **Files and ids**
 - A read only returns bytes if the file's identity, size and modification time, looked up afterward, are those that the link opened. Its change time has to match too, except once when the file is found moved and once when it's found removed.
@@ -158,9 +161,9 @@ The proofs share three limits:
 
 ## What's only tested
 
-REVIEWS.md has two bugs that these tests miss: frequent changes of buffer can slow a link, and a busy link can be reset without its last answers or its error.
-
 - Measuring links and predicting arrivals, and so that a download does finish, and how fast. These run against modeled links that stall, pause and close (src/schedule.tests), and against generated joins, losses, reconnects and changes of buffer (src/state.tests). No real slow link has been tried.
+- That a link that slows costs little more than one that stops, and that a buffer that keeps changing costs little more than the smallest of its sizes. On generated links and buffers, each has to come within 10% plus 3 s (src/schedule.tests).
+- That a refused line is followed by whole pieces, the answers that are owed, the error and a clean close, and that this holds up neither the other links nor a shutdown. These run on a simulated network (src/talk.tests) and, but for the shutdown, on real sockets (test/buffer.py).
 - Telling a rename of the file from an edit, or from a move of its folder, on a fake disk (src/source.tests) and a real one (test/run.py and test/resume.py).
 - A check's `checking` lines, that it leaves room for other callers, that it stops on a close or a shutdown, and its memory. These run on a slow fake disk (src/talk.tests) and a real one (test/resume.py, up to 5 GiB, and 200 checks at once). That script also runs the commands under "Resuming and checking".
 - That new room is used at once, that `buffer` lines don't put off a timeout, and that answers which are still owed come before the summary or an error. Also that a flood of those lines takes little memory, and shares the one core like any other busy caller. These run on a simulated network (src/main.tests and src/talk.tests) and on real sockets (test/buffer.py, up to 32 links).
