@@ -112,6 +112,17 @@ test "a far link that slows is rescued, though each of its pieces comes soon eno
   expect office.run(64 << 20, 8 << 20, [far.slowing(8s, 80 << 10), near]).elapsed <= 30s
 }
 
+test "a link that slows is rescued, though a narrow one always has pieces waiting for it" {
+  // Each has the far links' speeds, the narrow one's delay and the buffer.
+  (first, second, delay, buffer) =
+    each((800_000, 800_000, 25ms, 2 << 20), (2_000_000, 1_600_000, 5ms, 4 << 20))
+  far = Line { bytes_per_second: first, delay: 305ms }
+  others = [Line { bytes_per_second: 200_000, delay }, Line { ..far, bytes_per_second: second }]
+  size = (first + second + 200_000) * 8
+  if_stopped = office.run(size, buffer, others[..] + [Line { ..far, stalls_at: 6s }]).elapsed
+  expect office.run(size, buffer, others[..] + [far.slowing(6s, 100_000)]).elapsed < if_stopped + 2s
+}
+
 test "a link that keeps its speed, or half of it, brings most of the file with no copies" {
   (speed, limit) = each((4 << 20, 7s), (2 << 20, 9s))
   outcome = office.run(32 << 20, 8 << 20, [mobile.slowing(3s, speed), dish])
