@@ -195,6 +195,15 @@ fn bytes_within(time: Duration, buffer: Int, lines: [Line]) -> Size {
   speed * time.seconds()
 }
 
+fn compare_slowing_with_a_stop(line: Line, slows_at: Duration, others: [Line], buffer: Buffer) {
+  size = bytes_within(8s, buffer, others + [line])
+  if_stopped = office.run(size, buffer, others + [Line { ..line, stalls_at: slows_at }]).elapsed
+  for halvings in 1..=10 {
+    slow = line.slowing(slows_at, line.bytes_per_second >> halvings)
+    expect office.run(size, buffer, others + [slow]).elapsed < if_stopped * 11 / 10 + 3s
+  }
+}
+
 test "a link that slows, to any speed, costs little more than one that stops" (
   slowing: Steady,
   other: Steady,
@@ -202,15 +211,18 @@ test "a link that slows, to any speed, costs little more than one that stops" (
   at: Tenths,
   doublings: Doublings,
 ) {
-  (line, slows_at, buffer) = (slowing.line(), 6s - 200ms * at, 64 << (10 + doublings))
   var others: List<Line> = [other.line()]
   if third is some(steady) { others.push(steady.line()) }
-  size = bytes_within(8s, buffer, others + [line])
-  if_stopped = office.run(size, buffer, others + [Line { ..line, stalls_at: slows_at }]).elapsed
-  for halvings in 1..=10 {
-    slow = line.slowing(slows_at, line.bytes_per_second >> halvings)
-    expect office.run(size, buffer, others + [slow]).elapsed < if_stopped * 11 / 10 + 3s
-  }
+  compare_slowing_with_a_stop(slowing.line(), 6s - 200ms * at, others, 64 << (10 + doublings))
+}
+
+// Drawn links are seldom as unequal as these.
+test "so does one among any mix of narrow, wide, near and far links" {
+  kinds =
+    [(1, 0), (1, 30), (10, 0), (10, 30)].map(((speed, delay)) => Steady { speed, delay }.line())
+  first = each(0..4)
+  others = [kinds[first], kinds[each(first..4)]]
+  compare_slowing_with_a_stop(kinds[each(0..4)], 6s, others, each(1, 4) << 20)
 }
 
 test "a buffer that keeps changing costs little more than the smallest of its sizes" (
