@@ -30,7 +30,7 @@ None.
 - Arrival is measured by when the server hears the confirmation, so that also decides which of two copies gets the credit.
 - The one exception to rule 4: a link that's new, or has been sent nothing for 10 s, gets the least urgent piece, so that it can be measured. A busy link empties once every 10 s, from its next confirmation on, to have its round trip measured again.
 - A link holds up the rest when it carries the gap and nothing else can be sent. It's rescued if its piece should take over twice as long as on another link plus 200 ms, or is 5 s late while another link is idle. All its pieces are then offered to the others, and it's given no more until it confirms one.
-- A link has slowed if, at its last confirmation, its next piece had been out for over four round trips plus 200 ms, going by its round trip when it was given that piece. If such a link holds up the rest, it's also rescued when its last piece should come over 200 ms after another link's next one.
+- A link has slowed if, at its last confirmation, its next piece had been out for over four round trips plus 200 ms, going by its round trip when it was given that piece. If it carries the gap, it also holds up the rest when another link has room for all the pieces that are waiting. And it's also rescued when its last piece should come over 200 ms after another link's next one.
 - A link that has a piece to confirm, and confirms nothing for 60 s, is closed, however many `buffer` lines it sends.
 - The summary, or an error, follows the pieces that are already on their way down a link. The server waits at least 4 minutes for those while the link confirms one each minute, and a link that needs longer may be reset.
 - A link whose line is refused, or that closes its sending side, drops out of its download at once, and whatever else it sends is ignored. It still gets the pieces on their way and its answers, within the same 4 minutes. One that times out, or meets a shutdown, while a write is waiting for it is reset.

@@ -145,7 +145,7 @@ The proofs share three limits:
 **Scheduling.** These take the server's measured round trips and predicted arrival times as given, and also its rules for how many pieces a link may hold and when it's due to be measured.
 - Each time that it schedules, the waiting pieces are taken in order. Each goes to the link that's predicted to deliver it soonest, or waits if that link is full. Stalled links are left out, and the last waiting piece may instead go to a link that's due to be measured.
 - No link is given a piece that's delivered, or that's carried by a link that's neither lost nor stalled.
-- A link is marked as stalled exactly when it carries the gap, no piece is waiting, and it's as late, or has slowed as much, as NOTES.md says a rescue takes. That never happens to the last working link.
+- A link is marked as stalled exactly when it carries the gap, holds up the rest and is due for a rescue, by the rules in NOTES.md. That never happens to the last working link.
 - The time at which a connection was last measured only moves when it's sent a piece. No change of buffer alters it.
 
 **Files and ids**

@@ -247,9 +247,15 @@ spec fn new_flights(
     + if last.link == index { [link.new_flight(last.piece, now)] } else { [] }
 }
 
-// A link holds up the rest when it carries the gap and nothing else can be sent.
+// A link holds up the rest when it carries the gap and nothing else can be sent, or it has slowed
+// and another link has room for all that can.
 spec fn Download.is_held_up_by(self, link: Link) -> Bool {
-  schedule.is_carrier(link, @ledger.gap) and every piece: Size { not @needs_link(piece) }
+  waiting = unserved(@ledger, @links, @ledger.window_end()).size
+  schedule.is_carrier(link, @ledger.gap)
+    and ((every piece: Size { not @needs_link(piece) })
+      or (schedule.is_slower_than_it_was(link) and any other in @links {
+        other.is_active() and not other.carries(@ledger.gap) and other.room() >= waiting
+      }))
 }
 
 // The links as they are once any that's due for a rescue has been marked as stalled.
@@ -313,9 +319,16 @@ fn Download.rescue_gap(edit self, now: MonotonicTime) {
   claim @links == (old self).after_rescue(now)
 
   gap = @ledger.gap
-  if not schedule.is_worth_rescuing(@links, gap, now) or not @waiting().is_empty() { return }
+  if not schedule.is_worth_rescuing(@links, gap, now) { return }
+
+  // Behind a link that has slowed, the gap still creeps on. The few pieces that this lets in may
+  // always be waiting for one narrow link, while the others have nothing to do.
+  waiting = @waiting().size
+  has_spare_room =
+    @links.any(other => other.is_active() and not other.carries(gap) and other.room() >= waiting)
   for edit link in @links {
-    if link.is_active() and link.carries(gap) { link.status = :stalled }
+    if not link.is_active() or not link.carries(gap) { continue }
+    if waiting == 0 or (has_spare_room and schedule.has_slowed(link)) { link.status = :stalled }
   }
 }
 

@@ -290,7 +290,7 @@ fn is_backed_up(link: Link, time: MonotonicTime, now: MonotonicTime) -> Bool {
 // A link is only given about two round trips' worth of pieces. So one that's still confirming them
 // after four is slower than it was. Its pace would show that too, but follows slowly, and swings
 // when confirmations come in bursts.
-fn has_slowed(link: Link) -> Bool {
+pub fn has_slowed(link: Link) -> Bool {
   link.flights.first() is some(oldest)
     and oldest.round_trip is some(round_trip)
     and link.confirmed_at - oldest.given_at > round_trip * 4 + rescue_margin
@@ -321,12 +321,17 @@ spec fn is_long_overdue(links: [Link], piece: Size, now: MonotonicTime) -> Bool 
   }
 }
 
+pub spec fn is_slower_than_it_was(link: Link) -> Bool {
+  not link.flights.is_empty()
+    and link.flights[0].round_trip is some(round_trip)
+    and link.confirmed_at - link.flights[0].given_at > round_trip * 4 + 200ms
+}
+
 spec fn has_relief(links: [Link], piece: Size, now: MonotonicTime) -> Bool {
   any other in links {
     other.is_active() and not other.carries(piece) and every link in links {
       if is_carrier(link, piece) {
-        link.flights[0].round_trip is some(round_trip)
-          and link.confirmed_at - link.flights[0].given_at > round_trip * 4 + 200ms
+        is_slower_than_it_was(link)
           and link.arrival_of_first(link.flights.size, now) - other.next_arrival(now) > 200ms
       }
     }
