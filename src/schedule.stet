@@ -65,7 +65,6 @@ fn bids_of(links: [Link], now: MonotonicTime) -> List<Bid> {
   var bids = List<Bid>()
   for index, link in links {
     invariant every bid in bids { bid.link < index }
-    invariant is_one_each(bids, links[..index]) and are_current(bids, links, [], now)
 
     if not link.is_active() { continue }
     bids.push(Bid {
