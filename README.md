@@ -97,7 +97,7 @@ REASON is `bad request`, `bad confirmation`, `bad buffer`, `no such file`, `no s
 
 If a line is refused, read on. The pieces that are on their way come first, each whole, then any answers to `buffer` lines, then the error and a clean close. That link leaves the download at once, so those pieces earn it nothing and the other links don't wait for it. A client that doesn't read them within 4 minutes may be reset.
 
-To use every link fully, make BUFFER more than the links' combined speed times the longest round trip. With less, a slow link is given little, since it would hold up the others. A link that slows down during a download has its pieces sent again on the others, so it costs little more than one that stops.
+To use every link fully, make BUFFER more than the links' combined speed times the longest round trip. With less, a slow link is given little, since it would hold up the others. If a link slows down and holds up the rest, its pieces are sent again on the others, so it costs little more than one that stops.
 
 The buffer can be changed at any time and as often as you like, and the last change that the server hears stands, whichever links come and go. Pieces keep the size that they began with, and at most 1,024 are out at once. So a download that began with 64 KiB has pieces of 2 KiB, and can use up to 2 MiB. A `buffer` line gets `error bad buffer` if it's malformed, or if N is too small for the first piece that's still missing, and the buffer then stays as it was. The line confirms nothing, and is ignored once the whole file is confirmed.
 
@@ -146,7 +146,7 @@ The proofs share three limits:
 - Each time that it schedules, the waiting pieces are taken in order. Each goes to the link that's predicted to deliver it soonest, or waits if that link is full. Stalled links are left out, and the last waiting piece may instead go to a link that's due to be measured.
 - No link is given a piece that's delivered, or that's carried by a link that's neither lost nor stalled.
 - A link is marked as stalled exactly when it carries the gap, holds up the rest and is due for a rescue, by the rules in NOTES.md. That never happens to the last working link.
-- The time at which a connection was last measured only moves when it's sent a piece. No change of buffer alters it.
+- Only a join or the sending of a piece alters the record of when a link was last measured, so no change of buffer restarts that clock.
 
 **Files and ids**
 - A read only returns bytes if the file's identity, size and modification time, looked up afterward, are those that the link opened. Its change time has to match too, except once when the file is found moved and once when it's found removed.
