@@ -12,6 +12,9 @@ const digits = List.filled_by(10, piece => "{piece}".repeat(1024)).join("")
 // Its last piece is short.
 const f_bin: Text = digits[..10_000]
 
+// Three pieces, the last of them short.
+const g: Text = digits[..3000]
+
 fn with_server(scenario: fn()) {
   scenarios.run(
     main,
@@ -20,6 +23,7 @@ fn with_server(scenario: fn()) {
       ("files/alphabet", alphabet),
       ("files/digits", digits),
       ("files/f.bin", f_bin),
+      ("files/g", g),
       ("files/hello.txt", "hello\n"),
       ("files/maps/empty", ""),
       ("secret", "hidden"),
@@ -492,10 +496,10 @@ fn send_briefly(connection: Str, text: Str) -> Text {
   write_bytes(connection, text, 10ms).bytes().utf8_lossy()
 }
 
-// The piece of f.bin at this offset, with its header.
-fn piece_at(offset: Int) -> Text {
-  end = min(offset + 1024, 10_000)
-  "piece {offset} {end - offset}\n" + f_bin[offset..end]
+// The piece of a file at this offset, with its header.
+fn piece_at(offset: Int, file: Str = f_bin) -> Text {
+  end = min(offset + 1024, file.size)
+  "piece {offset} {end - offset}\n" + file[offset..end]
 }
 
 // Starts a download of f.bin with room for one piece, and returns its id.
@@ -667,5 +671,82 @@ test "new room is used at once, even by a link that's due to empty and be measur
     _ = get_one_at_a_time("a")
     wait(15s)
     expect send("a", "buffer 2048\n") == "buffer 2048\n" + piece_at(1024)
+  })
+}
+
+// Starts a download of g with room for one piece, on a link named a. Returns its id.
+fn get_g() -> Text {
+  reply = send_briefly("a", "get a 1024 g\n")
+  expect reply == "download {id_in(reply)} 3000\n" + piece_at(0, g)
+  id_in(reply)
+}
+
+// Sends text, and returns all that comes before the server closes the connection.
+fn send_last(connection: Str, text: Str) -> Text {
+  reply = write_bytes(connection, text, 10ms)
+  expect reply.is_closed()
+  reply.bytes().utf8_lossy()
+}
+
+// Pads the number between `before` and `after` with zeros, to make a line of `size` bytes.
+fn padded(before: Str, after: Str, size: Int) -> Text {
+  before + after.pad_start(size - before.size, '0') + "\n"
+}
+
+test "refusing the only link ends the download" with scenarios {
+  with_server(() => {
+    id = get_g()
+    expect send_last("a", "got 1\ngot 0\n") == "error bad confirmation\n"
+    expect send_last("b", "join b {id}\n") == "error no such download\n"
+  })
+}
+
+test "a line after a refused one changes nothing for the other links" with scenarios {
+  with_server(() => {
+    id = get_g()
+    expect send_briefly("b", "join b {id}\n") == "download {id} 3000\n"
+    expect send_last("b", "buffer 1024\nbuffer x\nbuffer 4096\n")
+      == "buffer 1024\nerror bad buffer\n"
+    expect send("a", "got 0\n") == piece_at(1024, g)
+    expect receive("a") == ""
+  })
+}
+
+test "a line may have 8,192 bytes before its LF" with scenarios {
+  with_server(() => {
+    reply = send("a", padded("get a ", "1024 g", 8192))
+    expect reply == "download {id_in(reply)} 3000\n" + piece_at(0, g)
+    expect send("a", padded("got ", "0", 8192)) == piece_at(1024, g)
+    expect send("a", padded("buffer ", "1024", 8192)) == "buffer 1024\n"
+  })
+}
+
+test "a line with one byte more is refused" with scenarios {
+  with_server(() => {
+    expect send_last("b", padded("get a ", "1024 g", 8193)) == "error bad request\n"
+    _ = get_g()
+    (word, number, reason) = each(("got ", "0", "bad request"), ("buffer ", "1024", "bad buffer"))
+    expect send_last("a", padded(word, number, 8193)) == "error {reason}\n"
+  })
+}
+
+test "new room doesn't get a piece of a file that has changed" with scenarios {
+  with_server(() => {
+    _ = get_g()
+    write_file("files/g", g + "!")
+    expect send_last("a", "buffer 2048\n") == "buffer 2048\nerror file changed\n"
+  })
+}
+
+test "a resume's buffer need only hold what's left" with scenarios {
+  with_server(() => {
+    reply = send("a", "resume a 1024 9990 {codec.hex(sha256.sha256(f_bin[..9990]))} f.bin\n")
+    expect reply == "download {id_in(reply)} 10000\npiece 9990 10\n9999999999"
+    if each(true, false) {
+      expect send_last("a", "buffer 10\ngot 9990\n")
+        == "buffer 10\nheld 9990\nlink a useful 10 duplicate 0 unconfirmed 0\ndone\n"
+    } else {
+      expect send_last("a", "buffer 9\n") == "error bad buffer\n"
+    }
   })
 }

@@ -18,6 +18,7 @@ const file_size = 40 * piece_size
 fn with_server(client: fn()) {
   io.make_folders("files")
   io.save("files/map", "x".repeat(file_size))
+  io.save("files/g", "x".repeat(3000))
   tasks.cancel_when(
     () => {
       _ = tasks.sleep(1s)  // The server starts to listen.
@@ -54,7 +55,11 @@ fn Wire.fill(edit self) { expect Net.read(@socket, edit @unread, 64 << 10) is :o
 fn Wire.next_line(edit self) -> Text {
   while not @unread.has('\n') { @fill() }
   line = @unread.cut('\n').0.utf8_lossy()
-  size = line.size + 1 + if line.starts_with("piece ") { piece_size } else { 0 }
+  size = line.size + 1 + match line.words().list() {
+    ["piece", _, length] => length.to_int() else panic("a bad header")
+    else => 0
+  }
+
   while @unread.size < size { @fill() }
   @unread.remove_range(0, size)
   line
@@ -377,14 +382,18 @@ fn Wire.fall_behind(edit self, confirmed: Int = 15) -> Text {
   id
 }
 
-// Reads whole pieces and lines up to a clean close. Returns the lines that aren't pieces.
-fn Wire.read_to_end(edit self) -> List<Text> {
+// Reads up to a clean close, and returns all that's unread.
+fn Wire.read_rest(edit self) -> Text {
   loop {
     outcome = Net.read(@socket, edit @unread, 64 << 10)
-    if outcome is :closed { break }
+    if outcome is :closed { return @unread.utf8_lossy() }
     expect outcome is :ok(_)
   }
+}
 
+// Reads whole pieces and lines up to a clean close. Returns the lines that aren't pieces.
+fn Wire.read_to_end(edit self) -> List<Text> {
+  _ = @read_rest()
   var lines = List<Text>()
   while not @unread.is_empty() {
     line = @next_line()
@@ -493,5 +502,33 @@ test "a shutdown doesn't wait for a refused link to be read"
     dsl.send("got 1\n")
     _ = tasks.uncanceled(10s, () => tasks.sleep(started + 10_200ms - Clock.monotonic()))
     expect Disk.open_count() == 0
+  })
+}
+
+test "a link that was refused can come back, and keeps its credit" {
+  with_server(() => {
+    var a = Wire("get a 1024 g")
+    id = second_word(a.next_line())
+    expect a.next_line() == "piece 0 1024"
+    a.send("got 0\n")
+    expect a.next_line() == "piece 1024 1024"
+    var b = Wire("join b {id}")
+    expect b.next_line() == "download {id} 3000"
+    a.send("got 1\n")
+    expect a.read_rest() == "error bad confirmation\n"
+
+    expect b.next_line() == "piece 1024 1024"
+    b.send("got 1024\n")
+    expect b.next_line() == "piece 2048 952"
+    a = Wire("join a {id}")
+    expect a.next_line() == "download {id} 3000"
+    Net.shutdown(b.socket)
+    expect b.read_rest() == ""
+
+    expect a.next_line() == "piece 2048 952"
+    a.send("got 2048\n")
+    expect a.read_rest()
+      == "link a useful 1976 duplicate 0 unconfirmed 1024\n"
+        + "link b useful 1024 duplicate 0 unconfirmed 952\ndone\n"
   })
 }
