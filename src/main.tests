@@ -750,3 +750,17 @@ test "a resume's buffer need only hold what's left" with scenarios {
     }
   })
 }
+
+// In some orders of the tasks, the shutdown stops the sending one before it has seen the change.
+test "a change that comes just before a shutdown is answered" with scenarios {
+  with_server(() => {
+    _ = get_g()
+    early = simulate(only: [], () => {
+      reply = write_bytes("a", "buffer 1024\n", 0s)
+      send_sigterm()
+      reply.bytes().utf8_lossy()
+    })
+
+    expect early + receive("a") == "buffer 1024\nerror shutting down\n"
+  })
+}
