@@ -4,6 +4,7 @@ import codec
 import net
 import tasks
 import server/listener
+import ./session
 import ./source
 import ./state { Shared }
 import ./talk
@@ -35,7 +36,7 @@ fn main() {
       talk.options,
       port => Console.line("listening on {address.line_with_port(port)}"),
       connection => talk.handle_connection(edit connection, folder),
-      talk.send_goodbye,
+      session.send_goodbye,
     )
     if not has_listened { tasks.quit(1) }
   }

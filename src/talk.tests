@@ -2,11 +2,14 @@
 import fake_net { FakeNet, Network, new_fake_network }
 import file_details
 import io
+import net
 import sha256
 import sim { Sim }
 import system { FakeDisk, OpenFile }
 import server/fakes { FakeSignal }
 import ./download { Seat }
+import ./receiver { is_running }
+import ./sender { owed }
 
 with Fs, Disk, FileInfo, FileControl = FakeDisk.new()
 with Network = new_fake_network(fake_net.no_faults), Net = FakeNet {}
@@ -31,7 +34,7 @@ fn with_server(client: fn()) {
         options,
         _ => {},
         connection => handle_connection(edit connection, "files"),
-        send_goodbye,
+        session.send_goodbye,
       )
     },
   )
@@ -358,7 +361,7 @@ test "a link that never reads its answers is closed after a minute, and they're 
     expect is_running(place)
     _ = tasks.sleep(2s)
     expect not is_running(place) and owed(place).is_empty()
-    _ = tasks.sleep(last_write_timeout)
+    _ = tasks.sleep(4m)
     expect Disk.open_count() == 0
   })
 }
