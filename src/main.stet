@@ -36,7 +36,7 @@ fn main() {
       talk.options,
       port => Console.line("listening on {address.line_with_port(port)}"),
       connection => talk.handle_connection(edit connection, folder),
-      session.send_goodbye,
+      session.report_end,
     )
     if not has_listened { tasks.quit(1) }
   }

@@ -1,7 +1,6 @@
 // The task that reads a link's lines, once the link is part of a download.
 import shared_state
 import server/listener
-import ./link { idle_check_interval }
 import ./protocol { Refusal }
 import ./state { Place, Shared }
 
@@ -9,6 +8,10 @@ import ./state { Place, Shared }
 // server's memory.
 const max_owed = 1024
 
+// Neither a shutdown nor the link's silence wakes such a connection, so it looks this often.
+const behind_poll_interval = 100ms
+
+// Acts on confirmations and changes of buffer until the link's part in the download is over.
 pub fn read_lines(edit connection: listener.Connection, place: Place) {
   news = place.news()
   while shared_state.read(Shared, state => state.patience(place)) is some(patience) {
@@ -53,13 +56,12 @@ fn is_behind(place: Place) -> Bool {
   shared_state.read(Shared, state => state.owed(place).size >= max_owed)
 }
 
-// Neither a shutdown nor the link's silence ends this kind of wait, so it looks for them often.
-// A close is noticed later, after the lines that came before it.
+// A close doesn't end this wait. It's noticed later, after the lines that came before it.
 fn wait_while_behind(edit connection: listener.Connection, place: Place) {
   while is_behind(place) and is_running(place) {
     if listener.is_draining() { fail listener.EndReason.draining }
     connection.mark_idle()
-    _ = connection.wait_for(place.news(), idle_check_interval, () => not is_behind(place))
+    _ = connection.wait_for(place.news(), behind_poll_interval, () => not is_behind(place))
     check_progress(place)
   }
 }

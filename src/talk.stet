@@ -25,7 +25,9 @@ pub const options: listener.Options = listener.Options {
 }
 
 pub fn handle_connection(edit connection: listener.Connection, folder: Path) {
-  serve_link(edit connection, folder) catch Refusal(refusal) { connection.send(refusal.line()) }
+  serve_link(edit connection, folder) catch Refusal(refusal) {
+    session.report_refusal(connection.socket, refusal)
+  }
 }
 
 fn serve_link(edit connection: listener.Connection, folder: Path) {
@@ -46,7 +48,7 @@ fn serve_link(edit connection: listener.Connection, folder: Path) {
     :resume(link, buffer, held, path) => start(edit connection, folder, path, buffer, link, held)
     :join(link, id) => {
       (file, place) = join(folder, id, link)
-      session.carry(edit connection, place, file.reader())
+      session.run(edit connection, place, file.reader())
     }
   }
 }
@@ -99,7 +101,7 @@ fn start(
   id = codec.hex(Random.bytes(16))
   origin = Origin { path, version: file.version, held: held?.size }
   place = shared_state.change(Shared, (state, tx) => state.start(edit tx, id, origin, buffer, link))
-  session.carry(edit connection, place, reader)
+  session.run(edit connection, place, reader)
 }
 
 // Each link opens the file for itself, so that none depends on another staying connected.

@@ -34,7 +34,7 @@ fn with_server(client: fn()) {
         options,
         _ => {},
         connection => handle_connection(edit connection, "files"),
-        session.send_goodbye,
+        session.report_end,
       )
     },
   )
