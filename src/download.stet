@@ -3,6 +3,7 @@ import ./layout { Layout, Range }
 import ./ledger { Credit, Ledger, size_of }
 import ./link { Flight, Link }
 import ./protocol { Buffer, Contribution, LinkName, Refusal }
+import ./rescue
 import ./schedule { Assignment }
 
 const max_links = 32
@@ -247,20 +248,14 @@ spec fn new_flights(
     + if last.link == index { [link.new_flight(last.piece, now)] } else { [] }
 }
 
-// A link holds up the rest when it carries the gap and nothing else can be sent, or it has slowed
-// and another link has room for all that can.
 spec fn Download.is_held_up_by(self, link: Link) -> Bool {
   waiting = unserved(@ledger, @links, @ledger.window_end()).size
-  schedule.is_carrier(link, @ledger.gap)
-    and ((every piece: Size { not @needs_link(piece) })
-      or (schedule.is_slower_than_it_was(link) and any other in @links {
-        other.is_active() and not other.carries(@ledger.gap) and other.room() >= waiting
-      }))
+  rescue.is_holdup(@links, link, @ledger.gap, waiting)
 }
 
 // The links as they are once any that's due for a rescue has been marked as stalled.
 spec fn Download.after_rescue(self, now: MonotonicTime) -> [Link] {
-  is_due = schedule.is_worth_rescuing(@links, @ledger.gap, now)
+  is_due = rescue.is_worthwhile(@links, @ledger.gap, now)
   @links.map(link => if is_due and @is_held_up_by(link) {
     Link { ..link, status: :stalled }
   } else {
@@ -312,23 +307,13 @@ pub fn Download.dispatch(edit self, now: MonotonicTime) {
   @assign_waiting(now)
 }
 
-// Once there's nothing else left to send, the gap is what holds up the rest. Its links' later
-// pieces are stuck behind it, so all of them go back to waiting, and not one for each round trip.
 fn Download.rescue_gap(edit self, now: MonotonicTime) {
   claim identical(@ledger, old @ledger) and @is_deserted() == (old self).is_deserted()
   claim @links == (old self).after_rescue(now)
 
   gap = @ledger.gap
-  if not schedule.is_worth_rescuing(@links, gap, now) { return }
-
-  // Behind a link that has slowed, the gap still creeps on. The few pieces that this lets in may
-  // always be waiting for one narrow link, while the others have nothing to do.
-  waiting = @waiting().size
-  has_spare_room =
-    @links.any(other => other.is_active() and not other.carries(gap) and other.room() >= waiting)
-  for edit link in @links {
-    if not link.is_active() or not link.carries(gap) { continue }
-    if waiting == 0 or (has_spare_room and schedule.has_slowed(link)) { link.status = :stalled }
+  if rescue.is_worthwhile(@links, gap, now) {
+    rescue.stall_holdups(edit @links, gap, @waiting().size)
   }
 }
 

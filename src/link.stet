@@ -43,6 +43,9 @@ pub fn Link.has_unsent(self) -> Bool { @sent_flights < @flights.size }
 
 pub fn Link.carries(self, piece: Size) -> Bool { @flights.any(flight => flight.piece == piece) }
 
+// Whether the download is counting on this link for the piece.
+pub fn Link.is_carrier_of(self, piece: Size) -> Bool { @is_active() and @carries(piece) }
+
 pub fn Link.needs_probe(self, now: MonotonicTime) -> Bool { @flights.is_empty() and @is_stale(now) }
 
 fn Link.is_stale(self, now: MonotonicTime) -> Bool { now - @probed_at >= probe_interval }

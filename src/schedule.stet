@@ -1,13 +1,6 @@
 // Decides which link gets which piece. It only proposes, and download.stet keeps the rules.
 import ./link { Link }
 
-// TCP takes about this long to resend a lost packet, which isn't worth a rescue.
-const rescue_margin = 200ms
-
-// A link that has recovered from a long stall may still look very slow. So once a piece is this
-// late, any idle link is worth a try.
-const max_lateness = 5s
-
 pub data Assignment { piece: Size, link: Size }
 
 // An active link, partway through a plan.
@@ -221,118 +214,4 @@ spec fn explains(
       or (picks.size < waiting.size and every index, link in links {
         if link.is_active() { picks.count_of(index) >= link.room() }
       }))
-}
-
-// Whether another link should deliver this piece in well under half the time that it still needs,
-// or is idle while the piece is very late, or would relieve a link that has slowed.
-pub fn is_worth_rescuing(links: [Link], piece: Size, now: MonotonicTime) -> Bool {
-  claim if links.any(link => is_carrier(link, piece)) {
-    result
-      == (has_quicker_link(links, piece, now)
-        or is_long_overdue(links, piece, now)
-        or has_relief(links, piece, now))
-  }
-
-  // There's always another link to take over.
-  claim if result and links.any(link => is_carrier(link, piece)) {
-    any other in links { other.is_active() and not other.carries(piece) }
-  }
-
-  var as_planned = MonotonicTime.distant_future(), if_rescued = MonotonicTime.distant_future()
-  var is_very_late = true, has_idle_link = false
-  for index, link in links {
-    invariant every each in links[..index] {
-      if is_carrier(each, piece) {
-        as_planned <= arrival_of(each, piece, now)
-      } else if each.is_active() {
-        if_rescued <= each.next_arrival(now)
-      }
-    }
-
-    invariant as_planned == MonotonicTime.distant_future() or any each in links[..index] {
-      is_carrier(each, piece) and as_planned == arrival_of(each, piece, now)
-    }
-
-    invariant if_rescued == MonotonicTime.distant_future() or any each in links[..index] {
-      each.is_active() and not each.carries(piece) and if_rescued == each.next_arrival(now)
-    }
-
-    invariant has_idle_link
-      == any each in links[..index] { each.is_active() and each.flights.is_empty() }
-    invariant is_very_late == every each in links[..index] {
-      if is_carrier(each, piece) { each.lateness(now) >= 5s }
-    }
-
-    if not link.is_active() { continue }
-    if link.flights.find_where(flight => flight.piece == piece) is some(position) {
-      as_planned = min(as_planned, link.arrival_of_first(position + 1, now))
-      if link.lateness(now) < max_lateness { is_very_late = false }
-    } else {
-      if_rescued = min(if_rescued, link.next_arrival(now))
-      if link.flights.is_empty() { has_idle_link = true }
-    }
-  }
-
-  as_planned - now > (if_rescued - now) * 2 + rescue_margin
-    or (is_very_late and has_idle_link)
-    or links.all(
-      link => not (link.is_active() and link.carries(piece)) or is_backed_up(link, if_rescued, now)
-    )
-}
-
-// Whether a link has slowed, and should still be delivering well after `time`. Each of its pieces
-// would hold up the rest in turn, so they're judged together, though none may do so for long.
-fn is_backed_up(link: Link, time: MonotonicTime, now: MonotonicTime) -> Bool {
-  has_slowed(link) and link.arrival_of_first(link.flights.size, now) - time > rescue_margin
-}
-
-// A link is only given about two round trips' worth of pieces. So one that's still confirming them
-// after four is slower than it was. Its pace would show that too, but follows slowly, and swings
-// when confirmations come in bursts.
-pub fn has_slowed(link: Link) -> Bool {
-  link.flights.first() is some(oldest)
-    and oldest.round_trip is some(round_trip)
-    and link.confirmed_at - oldest.given_at > round_trip * 4 + rescue_margin
-}
-
-pub spec fn is_carrier(link: Link, piece: Size) -> Bool { link.is_active() and link.carries(piece) }
-
-spec fn arrival_of(link: Link, piece: Size, now: MonotonicTime) -> MonotonicTime {
-  position = link.flights.find_where(flight => flight.piece == piece)
-    else return MonotonicTime.distant_future()
-
-  link.arrival_of_first(position + 1, now)
-}
-
-spec fn has_quicker_link(links: [Link], piece: Size, now: MonotonicTime) -> Bool {
-  any other in links {
-    other.is_active() and not other.carries(piece) and every link in links {
-      if is_carrier(link, piece) {
-        arrival_of(link, piece, now) - now > (other.next_arrival(now) - now) * 2 + 200ms
-      }
-    }
-  }
-}
-
-spec fn is_long_overdue(links: [Link], piece: Size, now: MonotonicTime) -> Bool {
-  links.any(link => link.is_active() and link.flights.is_empty()) and every link in links {
-    if is_carrier(link, piece) { link.lateness(now) >= 5s }
-  }
-}
-
-pub spec fn is_slower_than_it_was(link: Link) -> Bool {
-  not link.flights.is_empty()
-    and link.flights[0].round_trip is some(round_trip)
-    and link.confirmed_at - link.flights[0].given_at > round_trip * 4 + 200ms
-}
-
-spec fn has_relief(links: [Link], piece: Size, now: MonotonicTime) -> Bool {
-  any other in links {
-    other.is_active() and not other.carries(piece) and every link in links {
-      if is_carrier(link, piece) {
-        is_slower_than_it_was(link)
-          and link.arrival_of_first(link.flights.size, now) - other.next_arrival(now) > 200ms
-      }
-    }
-  }
 }
