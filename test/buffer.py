@@ -1,17 +1,16 @@
 #!/usr/bin/env python3
-"""Changes the buffer of downloads on the built server, over real sockets."""
+"""Changes the buffer of downloads on the built server."""
 import asyncio
 import itertools
-import os
 import random
-import socket
 import time
 
-from resume import make_zeros, seconds_to_get_hello, status
-from run import MB, PORT, Download, fetch, running_server
+from clients import Download, Link, fetch, seconds_to_get_hello
+from harness import MB, finish, make_file, make_zeros, noise, run_checks, status
 
 PIECE = 16 << 10
 LARGEST = (1 << 63) - 1
+MEDIUM = noise(8 * MB + 1)
 
 
 class ChangingDownload(Download):
@@ -29,91 +28,67 @@ class ChangingDownload(Download):
         return buffer
 
 
-async def fetch_while_changing(name, buffer, buffers, links):
-    download, barrier = ChangingDownload(name, buffer, buffers), asyncio.Barrier(links)
-    summaries = await asyncio.gather(*(download.link(f"link{n}", n == 0, barrier=barrier) for n in range(links)))
+async def the_most_links_swing_between_the_smallest_and_largest_buffers(_server):
+    download, barrier = ChangingDownload("large", MB, [PIECE, LARGEST, MB]), asyncio.Barrier(32)
+    summaries = await asyncio.gather(*(download.link(f"link{n}", n == 0, barrier=barrier) for n in range(32)))
     assert all(summary == summaries[0] for summary in summaries)
     assert download.gap == download.size == sum(counts[0] for counts in summaries[0].values())
     assert download.answers > download.size // PIECE // 20
 
 
-def the_most_links_swing_between_the_smallest_and_largest_buffers(_server):
-    asyncio.run(asyncio.wait_for(fetch_while_changing("large", MB, [PIECE, LARGEST, MB], 32), 55))
-
-
 def no_piece_after_an_answer_is_beyond_its_buffer(_server):
-    rng, size = random.Random(1), os.path.getsize("files/medium")
-    with socket.create_connection(("127.0.0.1", PORT), timeout=30) as link, open("files/medium", "rb") as file:
-        link.sendall(f"get dsl {MB} medium\n".encode())
-        lines, asked, buffer, confirmed, unconfirmed = link.makefile("rb"), [], MB, 0, []
-        assert lines.readline().startswith(b"download ")
-        while (words := lines.readline().split())[0] != b"link":
-            if words[0] == b"buffer":
-                buffer = asked.pop(0)
-                assert int(words[1]) == buffer
-                reply = "".join(f"got {offset}\n" for offset in unconfirmed)
-                confirmed, unconfirmed = confirmed + PIECE * len(unconfirmed), []
-            else:
-                offset, length = int(words[1]), int(words[2])
-                assert length == min(PIECE, size - offset) and offset + length <= confirmed + buffer
-                assert offset == file.tell() and lines.read(length) == file.read(length)
-                unconfirmed.append(offset)
-                if asked:
-                    continue
+    rng, link = random.Random(1), Link(f"get dsl {MB} medium")
+    asked, buffer, received, confirmed, unconfirmed = [], MB, 0, 0, []
+    link.greeting()
+    while (words := link.line().split())[0] != "link":
+        if words[0] == "buffer":
+            buffer = asked.pop(0)
+            assert int(words[1]) == buffer
+            link.send("\n".join(f"got {offset}" for offset in unconfirmed))
+            confirmed, unconfirmed = confirmed + PIECE * len(unconfirmed), []
+        else:
+            offset, length = int(words[1]), int(words[2])
+            assert length == min(PIECE, len(MEDIUM) - offset) and offset + length <= confirmed + buffer
+            assert offset == received and link.input.read(length) == MEDIUM[offset : offset + length]
+            received += length
+            unconfirmed.append(offset)
+            if not asked:
                 asked.append(rng.choice([PIECE, 3 * PIECE + 1, MB]))
-                reply = f"buffer {asked[0]}\n"
-            link.sendall(reply.encode())
-        assert int(words[3]) == size and lines.read() == b"done\n"
+                link.send(f"buffer {asked[0]}")
+    assert int(words[3]) == len(MEDIUM) and link.last_lines() == ["done"]
 
 
 def a_flood_that_is_never_read_leaves_others_alone(server):
     seconds_to_get_hello()
     peak_kib = status(server, "status", "VmHWM")
-    with socket.create_connection(("127.0.0.1", PORT), timeout=2) as link:
-        link.sendall(f"get dsl {MB} large\n".encode())
-        try:
-            for _ in range(1000):
-                link.sendall(f"buffer {PIECE}\n".encode() * 10_000)
-            raise AssertionError("the server never stopped reading")
-        except TimeoutError:
-            pass
-        assert status(server, "status", "VmHWM") - peak_kib < 4 * 1024
-        assert seconds_to_get_hello() < 1
-        asyncio.run(asyncio.wait_for(fetch("medium", 1 << 16, dsl={}, lte={}), 30))
-        server.terminate()
-        assert server.wait(1) == 0
+    link = Link(f"get dsl {MB} large", timeout=2)
+    try:
+        for _ in range(1000):
+            link.send("\n".join([f"buffer {PIECE}"] * 10_000))
+        raise AssertionError("the server never stopped reading")
+    except TimeoutError:
+        pass
+    assert status(server, "status", "VmHWM") - peak_kib < 4 * 1024
+    assert seconds_to_get_hello() < 1
+    finish(fetch("medium", 1 << 16, dsl={}, lte={}), 30)
+    server.terminate()
+    assert server.wait(1) == 0
 
 
-class Link:
-    """A blocking link, so that the test decides when it's read."""
-
-    def __init__(self, request):
-        self.socket = socket.create_connection(("127.0.0.1", PORT), timeout=30)
-        self.input = self.socket.makefile("rb")
-        self.send(request)
-        self.id = self.input.readline().split()[1].decode()
-
-    def send(self, lines):
-        self.socket.sendall(f"{lines}\n".encode())
-
-    def read(self, pieces=None):
-        """Confirms so many pieces, or all up to a clean close. Returns the lines after them."""
-        count, lines = 0, []
-        while count != pieces and (line := self.input.readline().decode()):
-            if line.startswith("piece "):
-                assert not lines and self.input.read(PIECE) == bytes(PIECE)
-                self.send(f"got {line.split()[1]}")
-                count += 1
-            else:
-                lines.append(line.removesuffix("\n"))
-        return lines
+def confirm_zeros(link, count=None):
+    """Returns how many pieces came, each of which has to be whole."""
+    pieces = link.confirm(count)
+    assert all(contents == bytes(16 << 10) for _, contents in pieces)
+    return len(pieces)
 
 
 def busy_link():
+    """Returns a link that has stopped reading while many pieces are on their way, and its download's id."""
     link = Link(f"get a {16 * MB} zeros")
-    assert link.read(1000) == []
+    download_id = link.greeting()
+    assert confirm_zeros(link, 1000) == 1000
     time.sleep(0.2)
-    return link
+    return link, download_id
 
 
 def a_busy_link_is_told_why_it_was_refused(_server):
@@ -123,40 +98,32 @@ def a_busy_link_is_told_why_it_was_refused(_server):
         ("got 1", ["error bad confirmation"]),
         ("got " + "0" * 64 * MB, ["error bad request"]),
     ]:
-        link = busy_link()
+        link, _ = busy_link()
         link.send(lines)
         time.sleep(0.2)
-        assert link.read() == replies
+        confirm_zeros(link)
+        assert link.last_lines() == replies
 
 
 def another_link_finishes_before_a_refused_one_is_read(_server):
-    a = busy_link()
-    b = Link(f"join b {a.id}")
+    a, download_id = busy_link()
+    b = Link(f"join b {download_id}")
+    b.greeting()
     a.send("buffer 8192")
-    *summary, last = b.read()
+    confirm_zeros(b)
+    *summary, last = b.last_lines()
     assert [line.split()[1:4] for line in summary] == [["a", "useful", "16384000"], ["b", "useful", "50724864"]]
-    assert last == "done" and a.read() == ["error bad buffer"]
+    confirm_zeros(a)
+    assert last == "done" and a.last_lines() == ["error bad buffer"]
 
 
-def main():
-    os.mkdir("files")
-    for name, contents in [("hello.txt", b"hello\n"), ("medium", random.Random(1).randbytes(8 * MB + 1))]:
-        with open(f"files/{name}", "wb") as file:
-            file.write(contents)
-    make_zeros("large", 512 * MB + 1)
-    make_zeros("zeros", 64 * MB)
-    for check in [
-        the_most_links_swing_between_the_smallest_and_largest_buffers,
-        no_piece_after_an_answer_is_beyond_its_buffer,
-        a_flood_that_is_never_read_leaves_others_alone,
-        a_busy_link_is_told_why_it_was_refused,
-        another_link_finishes_before_a_refused_one_is_read,
-    ]:
-        start = time.monotonic()
-        with running_server() as server:
-            check(server)
-        print(f"{check.__name__}: {time.monotonic() - start:.1f} s")
-
-
-if __name__ == "__main__":
-    main()
+make_file("medium", MEDIUM)
+make_zeros("large", 512 * MB + 1)
+make_zeros("zeros", 64 * MB)
+run_checks(
+    the_most_links_swing_between_the_smallest_and_largest_buffers,
+    no_piece_after_an_answer_is_beyond_its_buffer,
+    a_flood_that_is_never_read_leaves_others_alone,
+    a_busy_link_is_told_why_it_was_refused,
+    another_link_finishes_before_a_refused_one_is_read,
+)
