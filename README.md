@@ -69,7 +69,7 @@ Open links finish if all that happens is that the file is moved once, replaced b
 
 ## The protocol
 
-The client opens one connection on each of its links. Lines end in LF, and numbers are decimal counts of bytes. test/run.py has a whole client.
+The client opens one connection on each of its links. Lines end in LF, and numbers are decimal counts of bytes. test/clients.py has a whole client.
 
 | From | Line | Meaning |
 |-|-|-|
@@ -163,8 +163,8 @@ The proofs share three limits:
 
 - Measuring links and predicting arrivals, and so that a download does finish, and how fast. These run against modeled links that stall, pause and close (src/schedule.tests), and against generated joins, losses, reconnects and changes of buffer (src/state.tests). No real slow link has been tried.
 - That a link that slows costs little more than one that stops, and that a buffer that keeps changing costs little more than the smallest of its sizes. On generated links and buffers, each has to come within 10% plus 3 s (src/schedule.tests).
-- That a refused line is followed by whole pieces, the answers that are owed, the error and a clean close, and that this holds up neither the other links nor a shutdown. These run on a simulated network (src/talk.tests) and, but for the shutdown, on real sockets (test/buffer.py).
-- Telling a rename of the file from an edit, or from a move of its folder, on a fake disk (src/source.tests) and a real one (test/run.py and test/resume.py).
-- A check's `checking` lines, that it leaves room for other callers, that it stops on a close or a shutdown, and its memory. These run on a slow fake disk (src/talk.tests) and a real one (test/resume.py, up to 5 GiB, and 200 checks at once). That script also runs the commands under "Resuming and checking".
+- That a refused line is followed by whole pieces, the answers that are owed, the error and a clean close, and that this holds up neither the other links nor a shutdown. These run on a simulated network (src/talk.tests) and, but for the shutdown, on real sockets (test/refusals.py).
+- Telling a rename of the file from an edit, or from a move of its folder, on a fake disk (src/source.tests) and a real one (test/served_files.py).
+- A check's `checking` lines, that it leaves room for other callers, that it stops on a close or a shutdown, and its memory. These run on a slow fake disk (src/talk.tests) and a real one (test/resume.py, up to 5 GiB, and 200 checks at once). test/readme.py runs the commands under "Resuming and checking".
 - That new room is used at once, that `buffer` lines don't put off a timeout, and that answers which are still owed come before the summary or an error. Also that a flood of those lines takes little memory, and shares the one core like any other busy caller. These run on a simulated network (src/main.tests and src/talk.tests) and on real sockets (test/buffer.py, up to 32 links).
-- The rest of what's between the server's state and the network: reading and wording lines, matching each connection to its download, link and open file, noticing a lost or silent link, waking a link that has something to send, getting the last line to a slow link, and answering new callers under load. These run on a simulated network (src/main.tests, and src/talk.tests for slow readers) and on real sockets (test/run.py, up to 1 GiB over 32 links).
+- The rest of what's between the server's state and the network: reading and wording lines, matching each connection to its download, link and open file, noticing a lost or silent link, waking a link that has something to send, getting the last line to a slow link, and answering new callers under load. These run on a simulated network (src/main.tests, and src/talk.tests for slow readers) and on real sockets (test/links.py, up to 1 GiB over 32 links).

@@ -1,16 +1,12 @@
 #!/usr/bin/env python3
 """Resumes downloads and checks large files on the built server."""
 import asyncio
-import hashlib
 import os
-import re
 import shutil
-import subprocess
-import textwrap
 import time
 
 from clients import Download, Link, fetch, seconds_to_get_hello
-from harness import GIB, MB, PORT, finish, make_file, make_zeros, noise, run_checks, running_server, status
+from harness import GIB, MB, finish, make_file, make_zeros, noise, run_checks, running_server, status
 
 DIGEST_OF_5_GIB_OF_ZEROS = "7f06c62352aebd8125b2a1841e2b9e1ffcbed602f381c3dcb3200200e383d1d5"
 
@@ -106,64 +102,6 @@ def a_shutdown_ends_checks_at_once(server):
     assert server.wait(10) == 0
 
 
-def contents_of(pieces):
-    return b"".join(contents for _, contents in pieces)
-
-
-def tidy_during_download(commands, before):
-    """Runs `commands` after the first piece of sub/f. Returns its contents, the bytes received and the last lines."""
-    contents = noise(10_000)
-    subprocess.run(f"rm -rf sub old f g; mkdir sub; touch sub/f; {before}", shell=True, cwd="files", check=True)
-    make_file("sub/f", contents)
-    time.sleep(0.05)  # A disk's clock only ticks every few milliseconds.
-    link = Link("get a 1024 sub/f")
-    link.greeting()
-    first = link.piece()
-    assert first == (0, contents[:1024])
-    subprocess.run(commands, shell=True, cwd="files", check=True)
-    link.send("got 0")
-    return contents, contents_of([first] + link.confirm()), link.last_lines()
-
-
-def one_move_or_removal_lets_a_download_finish(_server):
-    singles = ["mv sub/f f", "mv sub/f sub/g", "mv sub old", "echo new >f; mv f sub/f", "rm sub/f", "cksum sub/f >f"]
-    cases = [(commands, before) for commands in singles for before in [":", "ln sub/f g"]]
-    for commands, before in cases + [("rm -r sub", ":")]:
-        contents, received, ending = tidy_during_download(commands, before)
-        assert received == contents, (commands, before)
-        assert ending == ["link a useful 10000 duplicate 0 unconfirmed 0", "done"], (commands, before)
-
-
-def more_tidying_ends_a_download_and_a_resume_finishes_it(_server):
-    for commands, before, path in [
-        ("mv sub/f f; rmdir sub", ":", "f"),
-        ("mv sub/f sub/g; mv sub old", ":", "old/g"),
-        ("touch -a sub/f", ":", "sub/f"),
-        ("rm -r sub", "ln sub/f g", "g"),
-    ]:
-        contents, held, ending = tidy_during_download(commands, before)
-        assert (held, ending) == (contents[:1024], ["error file changed"]), commands
-        link = Link(f"resume a 1024 1024 {hashlib.sha256(held).hexdigest()} {path}")
-        link.greeting()
-        pieces = link.confirm()
-        assert pieces[0] == (1024, contents[1024:2048]) and held + contents_of(pieces) == contents, commands
-        assert link.last_lines() == ["held 1024", "link a useful 8976 duplicate 0 unconfirmed 0", "done"], commands
-
-
-def the_readme_runs_as_shown(_server):
-    with open(os.path.join(os.path.dirname(__file__), "../README.md")) as readme:
-        section = readme.read().split("## Resuming and checking")[1].split("\n## ")[0]
-    function, *examples = map(textwrap.dedent, re.findall(r"(?m)(?:^    .*\n)+", section))
-    assert len(examples) == 4
-    os.mkdir("tmp")
-    for commands, shown in zip(examples[::2], examples[1::2]):
-        script = function.replace("/9000", f"/{PORT}") + commands
-        printed = subprocess.check_output(["bash", "-c", script], text=True, timeout=30)
-        assert re.sub("[0-9a-f]{32}", "ID", printed) == re.sub("[0-9a-f]{32}", "ID", shown), printed
-        with open("tmp/hello.copy") as copy:
-            assert copy.read() == "hello\n"
-
-
 make_file("small", noise(200_001))
 make_file("survey", noise(40_000_000))
 make_zeros("endless", 1024 * GIB)
@@ -173,7 +111,4 @@ run_checks(
     an_edit_ends_a_check,
     many_checks_leave_room_for_others_and_stop_when_closed,
     a_shutdown_ends_checks_at_once,
-    one_move_or_removal_lets_a_download_finish,
-    more_tidying_ends_a_download_and_a_resume_finishes_it,
-    the_readme_runs_as_shown,
 )

@@ -3,7 +3,6 @@
 import asyncio
 import os
 import selectors
-import shutil
 import socket
 import time
 
@@ -71,60 +70,6 @@ def new_callers_are_answered_while_others_download_flat_out(_server):
     seconds_to_get_hello()
 
 
-def symbolic_links_are_refused(_server):
-    with open("secret", "wb") as file:
-        file.write(b"hidden")
-    os.symlink("../secret", "files/to_secret")
-    os.symlink("..", "files/to_parent")
-    for path in ["to_secret", "to_parent/secret"]:
-        assert Link(f"get dsl 100 {path}").last_lines() == ["error no such file"]
-
-
-def change_during_download(change):
-    """Calls `change` after the first of two pieces. Returns a new link's lines, and the old one's pieces and lines."""
-    make_file("changing", b"old1old2")
-    time.sleep(0.05)  # A disk's clock only ticks every few milliseconds.
-    link = Link("get dsl 4 changing")
-    download_id = link.greeting()
-    assert link.piece() == (0, b"old1")
-    change("files/changing")
-    to_late_link = Link(f"join lte {download_id}").last_lines()
-    link.send("got 0")
-    return to_late_link, link.confirm(), link.last_lines()
-
-
-def edit_and_put_time_back(path):
-    before = os.stat(path)
-    with open(path, "r+b") as file:
-        file.write(b"new1new2")
-    os.utime(path, ns=(before.st_atime_ns, before.st_mtime_ns))
-
-
-def rename_over(path):
-    """The new file has the old one's size and modification time."""
-    shutil.copy2(path, "files/draft")
-    edit_and_put_time_back("files/draft")
-    os.replace("files/draft", path)
-
-
-def move_aside_and_replace(path):
-    os.rename(path, "files/backup")
-    shutil.copy2("files/backup", path)
-    edit_and_put_time_back(path)
-
-
-def a_hidden_edit_is_noticed(_server):
-    replies = change_during_download(edit_and_put_time_back)
-    assert replies == (["error file changed"], [], ["error file changed"]), replies
-
-
-def a_replaced_file_is_finished(_server):
-    summary = ["link dsl useful 8 duplicate 0 unconfirmed 0", "done"]
-    for change in [rename_over, move_aside_and_replace]:
-        replies = change_during_download(change)
-        assert replies == (["error file changed"], [(4, b"old2")], summary), replies
-
-
 make_file("small", noise(200_001))
 make_file("medium", noise(8 * MB + 1))
 make_zeros("large", 1024 * MB, end=b"end")
@@ -134,7 +79,4 @@ run_checks(
     large_file_with_the_most_links,
     many_downloads_at_once,
     new_callers_are_answered_while_others_download_flat_out,
-    symbolic_links_are_refused,
-    a_replaced_file_is_finished,
-    a_hidden_edit_is_noticed,
 )
