@@ -1,5 +1,6 @@
 import system { FakeDisk }
 import tasks
+import ./edits { edit_secretly }
 
 with Fs, Disk, FileInfo, FileControl = FakeDisk.new()
 
@@ -10,15 +11,6 @@ fn open_map() -> Source {
   io.save("files/map", "old")
   _ = tasks.sleep(1s)
   open("files", "map")
-}
-
-// Overwrites the file in place, and leaves its size and modification time as they were.
-fn edit_secretly(file: io.File) {
-  _ = tasks.sleep(1s)
-  before = file.stat()
-  file.write_at(0, "new")
-  file_details.set_metadata(file, modified: before.modified)
-  expect file.stat() == before
 }
 
 fn open_to_edit() -> io.File { io.Folder.open_to_edit("files").open_to_write("map") }
@@ -155,7 +147,7 @@ test "whatever is moved or edited, a read gives the first version or says that i
 
     if event is not :read { continue }
 
-    // This is the one case that's missed, which NOTES.md puts to the owner.
+    // An edit that's hidden behind a move or a removal is missed, as README.md warns.
     if is_edited and is_just_renamed { return }
     is_just_renamed = false
     bytes = reader.read(whole) catch refusal {
