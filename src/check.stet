@@ -7,18 +7,19 @@ import ./source { Reader }
 
 const chunk_size = 64 << 10
 
-// Whether the file starts with `held`. After each chunk, `on_progress` gets the bytes checked so
+// Whether the file starts with `prefix`. After each chunk, `on_progress` gets the bytes checked so
 // far, and may fail to end the check.
 //
 // Send the rest from the same reader, which remembers the renames that it has excused. A new one
 // would excuse them again, and so could miss an edit.
-pub fn matches<E>(edit reader: Reader, held: Prefix, on_progress: fn(Size) fails E) -> Bool {
+pub fn matches<E>(edit reader: Reader, prefix: Prefix, on_progress: fn(Size) fails E) -> Bool {
   // Whatever the file holds, the answer depends on its first bytes and on nothing else.
   claim every contents: List<u8> {
     if succeeds
         and io.holds(reader.source.file_name(), contents)
         and contents.size == reader.source.version.size {
-      result == (held.size <= contents.size and sha256_of(contents[..held.size]) == held.digest)
+      result
+        == (prefix.size <= contents.size and sha256_of(contents[..prefix.size]) == prefix.digest)
     }
   }
 
@@ -26,18 +27,18 @@ pub fn matches<E>(edit reader: Reader, held: Prefix, on_progress: fn(Size) fails
   claim never uses files except [source.Reader.read]
   claim reader.source.version == (old reader).source.version
 
-  if held.size > reader.source.version.size { return false }
+  if prefix.size > reader.source.version.size { return false }
   var hash = Sha256(), checked: Size = 0
   spec var hashed = List<u8>()
-  while checked < held.size {
-    invariant checked <= held.size and hashed.size == checked and hash.has_input(hashed)
+  while checked < prefix.size {
+    invariant checked <= prefix.size and hashed.size == checked and hash.has_input(hashed)
     invariant every contents: List<u8> {
       if io.holds(reader.source.file_name(), contents) {
         checked <= contents.size and hashed == contents[..checked]
       }
     }
 
-    range = Range { start: checked, end: min(checked + chunk_size, held.size) }
+    range = Range { start: checked, end: min(checked + chunk_size, prefix.size) }
     bytes = reader.read(range)
     hash.add(bytes)
     spec hashed = hashed + bytes
@@ -45,5 +46,5 @@ pub fn matches<E>(edit reader: Reader, held: Prefix, on_progress: fn(Size) fails
     on_progress(checked)
   }
 
-  hash.digest() == held.digest
+  hash.digest() == prefix.digest
 }

@@ -97,7 +97,7 @@ pub fn Download.join(edit self, name: LinkName) -> Seat fails Refusal {
 
   claim every index, credit in old @ledger.credits { @ledger.credits[index] == credit }
   claim if fails { identical(self, old self) }
-  claim if succeeds { @holds(result) and @links[result.link].name == name }
+  claim if succeeds { @is_seated(result) and @links[result.link].name == name }
   claim succeeds == (old @links.size < 32 or (old @links).any(link => link.name == name))
 
   if @links.find_where(link => link.name == name) is some(index) {
@@ -114,7 +114,7 @@ pub fn Download.join(edit self, name: LinkName) -> Seat fails Refusal {
 }
 
 // Returns false once the seat's connection has been lost or replaced.
-pub fn Download.holds(self, seat: Seat) -> Bool {
+pub fn Download.is_seated(self, seat: Seat) -> Bool {
   link = @links[seat.link]
   link.connection == seat.connection and link.status is not :lost
 }

@@ -76,7 +76,7 @@ test "a link that reconnects replaces its old connection, and keeps its credit" 
   _ = download.send_all(0)
   download.confirm(0, 0, Clock.monotonic())
   seat = download.join("dsl")
-  expect download.holds(seat) and not download.holds(Seat { link: 0, connection: 0 })
+  expect download.is_seated(seat) and not download.is_seated(Seat { link: 0, connection: 0 })
   download.drain(0)
   expect download.summary().map(each => (each.useful, each.duplicate)) == [(10_240, 0)]
 }

@@ -32,6 +32,7 @@ pub data Link {
   sent_flights: Size = 0,
   // All the bytes of the file that have been handed to this link's connections.
   sent_bytes: Size = 0,
+  // Each of these is the distant past until it first happens on this connection.
   confirmed_at: MonotonicTime = MonotonicTime.distant_past(),
   probed_at: MonotonicTime = MonotonicTime.distant_past(),
   gauge: Gauge = Gauge(),
@@ -85,9 +86,11 @@ pub fn Link.next_arrival(self, now: MonotonicTime) -> MonotonicTime {
   @gauge.arrival(now, @arrival_of_first(@flights.size, now))
 }
 
+// Until a piece is confirmed, the gauge only has a guess.
+fn Link.is_measured(self) -> Bool { @confirmed_at > MonotonicTime.distant_past() }
+
 pub fn Link.new_flight(self, piece: Size, now: MonotonicTime) -> Flight {
-  is_measured = @confirmed_at > MonotonicTime.distant_past()
-  Flight { piece, given_at: now, round_trip: if is_measured { @gauge.round_trip } else { none } }
+  Flight { piece, given_at: now, round_trip: if @is_measured() { @gauge.round_trip } else { none } }
 }
 
 pub fn Link.give(edit self, piece: Size, now: MonotonicTime) {
@@ -130,4 +133,11 @@ pub fn Link.silence_left(self, now: MonotonicTime) -> Duration {
 // How long the link's connection may wait for a confirmation before it checks on the download.
 pub fn Link.patience(self, now: MonotonicTime) -> Duration {
   if @flights.is_empty() { idle_check_interval } else { @silence_left(now) }
+}
+
+// Whether the link has lost all of its pieces since `patience` returned this. An idle link's is
+// `idle_check_interval`, so a longer one was a busy link's. A shorter one soon runs out anyway.
+pub fn Link.has_gone_idle(self, patience: Duration) -> Bool {
+  was_busy = patience > idle_check_interval
+  was_busy and @flights.is_empty()
 }

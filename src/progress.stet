@@ -12,9 +12,9 @@ const never_woken = tasks.Notify.new()
 
 // The download doesn't exist yet, so none of this time counts against the link. The connection
 // isn't marked as idle, so that a shutdown can't cancel it partway through a line.
-pub fn check_held(edit connection: listener.Connection, edit reader: Reader, held: Prefix) {
+pub fn check_prefix(edit connection: listener.Connection, edit reader: Reader, prefix: Prefix) {
   var reported_at = Clock.monotonic()
-  is_match = check.matches(edit reader, held, checked => {
+  is_match = check.matches(edit reader, prefix, checked => {
     if tasks.sleep(0s) is not :woke { fail listener.EndReason.aborted }
     if listener.is_draining() { fail Refusal.shutting_down }
     if Clock.monotonic() - reported_at < progress_interval { return }

@@ -23,7 +23,7 @@ pub data Prefix { size: Size, digest: Digest }
 // The first line on a connection.
 pub type Request =
   | get(link: LinkName, buffer: Buffer, path: Text)
-  | resume(link: LinkName, buffer: Buffer, held: Prefix, path: Text)
+  | resume(link: LinkName, buffer: Buffer, prefix: Prefix, path: Text)
   | join(link: LinkName, id: Text)
 
 // What became of the bytes that were sent on one link.
@@ -64,12 +64,12 @@ pub fn parse_request(line: [u8]) -> Request? {
       (buffer, after_buffer) = (try rest).cut(' ')
       (have, after_have) = (try after_buffer).cut(' ')
       (digest, path) = (try after_have).cut(' ')
-      held = Prefix {
+      prefix = Prefix {
         size: try have.parse_size_clamped(),  // One that's too large is still past the file's end.
         digest: try Digest.of(try codec.from_hex(digest)),
       }
 
-      :resume(link, try parse_buffer(buffer), held, try path)
+      :resume(link, try parse_buffer(buffer), prefix, try path)
     }
     "join" => :join(link, try rest)
     else => none

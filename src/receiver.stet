@@ -16,7 +16,9 @@ pub fn read_lines(edit connection: listener.Connection, place: Place) {
   news = place.news()
   while shared_state.read(Shared, state => state.patience(place)) is some(patience) {
     connection.mark_idle()  // A shutdown doesn't wait for a download, which may take hours.
-    match connection.wait_for_more_input_or(news, patience, () => is_wait_over(place, patience)) {
+    outcome =
+      connection.wait_for_more_input_or(news, patience, () => should_stop_waiting(place, patience))
+    match outcome {
       :input => {
         if protocol.is_buffer_change(connection.buffered()) {
           change_buffer(edit connection, place)
@@ -25,7 +27,7 @@ pub fn read_lines(edit connection: listener.Connection, place: Place) {
           confirm(edit connection, place)
         }
       }
-      :timed_out => check_progress(place)
+      :timed_out => time_out_or_dispatch(place)
       :condition_met => {}
     }
   }
@@ -62,7 +64,7 @@ fn wait_while_behind(edit connection: listener.Connection, place: Place) {
     if listener.is_draining() { fail listener.EndReason.draining }
     connection.mark_idle()
     _ = connection.wait_for(place.news(), behind_poll_interval, () => not is_behind(place))
-    check_progress(place)
+    time_out_or_dispatch(place)
   }
 }
 
@@ -77,10 +79,10 @@ pub fn is_running(place: Place) -> Bool {
   shared_state.read(Shared, state => state.is_running(place))
 }
 
-fn is_wait_over(place: Place, patience: Duration) -> Bool {
-  shared_state.read(Shared, state => state.is_wait_over(place, patience))
+fn should_stop_waiting(place: Place, patience: Duration) -> Bool {
+  shared_state.read(Shared, state => state.should_stop_waiting(place, patience))
 }
 
-fn check_progress(place: Place) {
-  shared_state.change(Shared, (state, tx) => state.check_progress(edit tx, place))
+fn time_out_or_dispatch(place: Place) {
+  shared_state.change(Shared, (state, tx) => state.time_out_or_dispatch(edit tx, place))
 }

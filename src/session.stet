@@ -26,7 +26,7 @@ const shutdown_poll_interval = 100ms
 unique type Member { place: Place } cleanup leave(place)
 
 fn leave(place: Place) {
-  shared_state.change(Shared, (state, tx) => state.leave(edit tx, place))
+  shared_state.change(Shared, (state, tx) => state.unseat_and_drop_answers(edit tx, place))
 }
 
 // The two ways to end that let the sender finish.
@@ -71,7 +71,7 @@ fn receive_to_the_end(edit connection: listener.Connection, place: Place) -> End
 
     // Once a link's part is over, `discard_input` may have taken some of this line.
     if not is_running(place) { return :over }
-    shared_state.change(Shared, (state, tx) => state.lose(edit tx, place))
+    shared_state.change(Shared, (state, tx) => state.unseat(edit tx, place))
     return :dropped_out(error)
   }
 

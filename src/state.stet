@@ -5,7 +5,7 @@ import tasks
 import ./download { Download, Seat }
 import ./layout { Range }
 import ./ledger { size_of }
-import ./link { Link, idle_check_interval }
+import ./link { Link }
 import ./protocol { Buffer, LinkName, Refusal, Summary }
 import ./source { Version }
 
@@ -63,11 +63,11 @@ pub type State {
     }
   }
   // A connection is only owed an answer for a change of its own, and then until it's sent.
-  claim every method except [set_buffer, mark_answered, leave, visit_tables] {
+  claim every method except [set_buffer, mark_answered, unseat_and_drop_answers, visit_tables] {
     every place: Place { @owed(place) == (old self).owed(place) }
   }
   // Only the loss of a link ends a download.
-  claim every method except [leave, lose, visit_tables] {
+  claim every method except [unseat_and_drop_answers, unseat, visit_tables] {
     every id: Text {
       if (old @entries).has(id) { @entries.has(id) }
     }
@@ -145,22 +145,22 @@ pub fn State.join(edit self, edit tx: Tx, id: Str, version: Version, link: LinkN
   place
 }
 
-// A connection that has already left, or been replaced, changes no download.
-pub fn State.leave(edit self, edit tx: Tx, place: Place) {
-  claim @keeps_all_but(old self, place) and not @holds(place)
+// For a connection that has ended. One that's already unseated, or replaced, changes no download.
+pub fn State.unseat_and_drop_answers(edit self, edit tx: Tx, place: Place) {
+  claim @keeps_ledgers_with_other_links(old self, place) and not @is_seated(place)
   claim every other: Place {
     @owed(other) == if other == place { [] } else { (old self).owed(other) }
   }
 
   @unanswered.remove(place)
-  @lose(edit tx, place)
+  @unseat(edit tx, place)
 }
 
-// Takes a connection out of its download, but keeps the answers that it owes until it leaves.
-pub fn State.lose(edit self, edit tx: Tx, place: Place) {
-  claim @keeps_all_but(old self, place) and not @holds(place)
+// Takes a connection out of its download, but keeps the answers that it has yet to send.
+pub fn State.unseat(edit self, edit tx: Tx, place: Place) {
+  claim @keeps_ledgers_with_other_links(old self, place) and not @is_seated(place)
 
-  if not @holds(place) { return }
+  if not @is_seated(place) { return }
   edit download = @entries.at_to_edit(place.id).download
   download.lose(place.seat.link)
   tx.wake_all(place.news())
@@ -171,8 +171,8 @@ pub fn State.lose(edit self, edit tx: Tx, place: Place) {
   }
 }
 
-// While another link is here, the download stays, with all that's been delivered and credited.
-spec fn State.keeps_all_but(self, before: State, place: Place) -> Bool {
+// Each download that has a link other than `place` stays, with all that's delivered and credited.
+spec fn State.keeps_ledgers_with_other_links(self, before: State, place: Place) -> Bool {
   every id: Text {
     if before.entries.get(id) is some(was) {
       if id != place.id or any index, link in was.download.links {
@@ -184,8 +184,8 @@ spec fn State.keeps_all_but(self, before: State, place: Place) -> Bool {
   }
 }
 
-fn State.holds(self, place: Place) -> Bool {
-  @entries.get(place.id) is some(entry) and entry.download.holds(place.seat)
+fn State.is_seated(self, place: Place) -> Bool {
+  @entries.get(place.id) is some(entry) and entry.download.is_seated(place.seat)
 }
 
 fn State.link_at(self, place: Place) -> read Link {
@@ -194,7 +194,7 @@ fn State.link_at(self, place: Place) -> read Link {
 
 // Nothing is sent or counted once the file is complete, so every link gets the same summary.
 pub fn State.is_running(self, place: Place) -> Bool {
-  @holds(place) and not @entries.at(place.id).download.ledger.is_complete()
+  @is_seated(place) and not @entries.at(place.id).download.ledger.is_complete()
 }
 
 pub fn State.has_news(self, place: Place) -> Bool {
@@ -283,12 +283,13 @@ pub fn State.set_buffer(edit self, edit tx: Tx, place: Place, buffer: Buffer) {
   claim every other: Place { other == place or @owed(other) == (old self).owed(other) }
 
   if not @is_running(place) { return }
-  @check_silence(place)  // A stream of these lines could keep `check_progress` from being called.
+  @fail_if_silent(place)  // A stream of these lines could keep its patience from running out.
   edit download = @entries.at_to_edit(place.id).download
   download.set_buffer(buffer)
   dispatch(edit download, edit tx, place.id)
   for index, link in download.links {
-    if link.flights.is_empty() { tx.wake_all(news_for(place.id, index)) }  // See `is_wait_over`.
+    // See `should_stop_waiting`.
+    if link.flights.is_empty() { tx.wake_all(news_for(place.id, index)) }
   }
 
   @unanswered.get_or_insert(place, []).push(buffer)
@@ -313,7 +314,7 @@ pub fn State.mark_answered(edit self, edit tx: Tx, place: Place, count: Size) {
   tx.wake_all(place.news())
 }
 
-// How long the connection may wait for a confirmation before it calls `check_progress`.
+// How long the connection may wait for a confirmation before it calls `time_out_or_dispatch`.
 pub fn State.patience(self, place: Place) -> Duration? {
   if not @is_running(place) { return none }
   @link_at(place).patience(Clock.monotonic())
@@ -321,11 +322,11 @@ pub fn State.patience(self, place: Place) -> Duration? {
 
 // Whether a wait that began with this patience should end early. A smaller buffer can take back all
 // of a link's pieces, and then it has to start looking for one to rescue.
-pub fn State.is_wait_over(self, place: Place, patience: Duration) -> Bool {
-  not @is_running(place) or (@link_at(place).flights.is_empty() and patience > idle_check_interval)
+pub fn State.should_stop_waiting(self, place: Place, patience: Duration) -> Bool {
+  not @is_running(place) or @link_at(place).has_gone_idle(patience)
 }
 
-pub fn State.check_progress(edit self, edit tx: Tx, place: Place) {
+pub fn State.time_out_or_dispatch(edit self, edit tx: Tx, place: Place) {
   // A link only times out when it's had a piece for a minute, and confirmed nothing in that time.
   claim if fails {
     link = (old @entries).at(place.id).download.links[place.seat.link]
@@ -336,11 +337,11 @@ pub fn State.check_progress(edit self, edit tx: Tx, place: Place) {
   }
 
   if not @is_running(place) { return }
-  @check_silence(place)
+  @fail_if_silent(place)
   dispatch(edit @entries.at_to_edit(place.id).download, edit tx, place.id)
 }
 
-fn State.check_silence(self, place: Place) {
+fn State.fail_if_silent(self, place: Place) {
   if @link_at(place).silence_left(Clock.monotonic()) <= 0s { fail Refusal.timed_out }
 }
 
@@ -349,7 +350,7 @@ pub fn State.summary(self, place: Place) -> Summary {
   require not @is_running(place)
 
   // It's the summary of this connection's download, which is complete.
-  claim succeeds == @holds(place)
+  claim succeeds == @is_seated(place)
   claim if succeeds {
     download = @entries.at(place.id).download
     result.held == @entries.at(place.id).origin.held
@@ -358,7 +359,7 @@ pub fn State.summary(self, place: Place) -> Summary {
         == download.ledger.layout.file_size
   }
 
-  if not @holds(place) { fail Refusal.replaced }
+  if not @is_seated(place) { fail Refusal.replaced }
   entry = @entries.at(place.id)
   Summary { held: entry.origin.held, contributions: entry.download.summary() }
 }

@@ -20,7 +20,7 @@ test "a lost link's piece goes to another at once, and not at its next check" {
   dsl = state.start(edit tx, "id", Origin { path: "map", version }, 1024, "dsl")
   lte = state.join(edit tx, "id", version, "lte")
   expect state.send_all(dsl) == [0] and not state.has_news(lte)
-  state.leave(edit tx, dsl)
+  state.unseat_and_drop_answers(edit tx, dsl)
   expect state.has_news(lte) and state.send_all(lte) == [0]
 }
 
@@ -31,16 +31,16 @@ test "once the file is complete, no link can join and a late copy changes no sum
   lte = state.join(edit tx, "id", origin.version, "lte")
   expect state.send_all(dsl) == [0]
   _ = tasks.sleep(6s)
-  state.check_progress(edit tx, lte)
+  state.time_out_or_dispatch(edit tx, lte)
   expect state.send_all(lte) == [0]
   state.confirm(edit tx, lte, 0)
 
   summary = state.summary(lte)
   state.confirm(edit tx, dsl, 0)
   expect state.join(edit tx, "id", origin.version, "satellite") fails :no_such_download
-  state.leave(edit tx, lte)
+  state.unseat_and_drop_answers(edit tx, lte)
   _ = tasks.sleep(60s)
-  state.check_progress(edit tx, dsl)
+  state.time_out_or_dispatch(edit tx, dsl)
   expect state.summary(dsl) == summary
 }
 
@@ -64,7 +64,7 @@ test "a replaced connection keeps its answers until it leaves, and changes no mo
   second = state.join(edit tx, "id", version, "dsl")
   state.set_buffer(edit tx, first, 2048)
   expect state.owed(first) == [1024] and state.owed(second) == []
-  state.leave(edit tx, first)
+  state.unseat_and_drop_answers(edit tx, first)
   expect state.unanswered.is_empty() and state.send_all(second) == [0]
 }
 
@@ -185,7 +185,7 @@ fn Client.take_step(edit self, edit state: State, edit tx: Tx, step: Step) {
 
       @connections[n % count].is_open = false
       @connections[n % count].unanswered.clear()
-      state.leave(edit tx, @connections[n % count].place)
+      state.unseat_and_drop_answers(edit tx, @connections[n % count].place)
     }
     :wait(tenths) => _ = tasks.sleep(100ms * tenths)
   }
@@ -236,7 +236,7 @@ fn play_to_the_end(steps: [Step], buffer: Buffer, survivor: u8, held: Size?) {
     client.confirm(edit state, edit tx, index)
     if not state.has_news(last) and client.connections[index].unconfirmed.is_empty() {
       _ = tasks.sleep(1s)
-      state.check_progress(edit tx, last)
+      state.time_out_or_dispatch(edit tx, last)
     }
   }
 

@@ -32,10 +32,10 @@ pub fn handle_connection(edit connection: listener.Connection, folder: Path) {
 
 fn serve_link(edit connection: listener.Connection, folder: Path) {
   // A download starts just as it was asked for.
-  claim before start(path: path, buffer: buffer, link: link, held: held) {
+  claim before start(path: path, buffer: buffer, link: link, prefix: prefix) {
     last protocol.parse_request returned request
-      and request == match held {
-        some(prefix) => Request.resume(link, buffer, prefix, path)
+      and request == match prefix {
+        some(offered) => Request.resume(link, buffer, offered, path)
         none => Request.get(link, buffer, path)
       }
   }
@@ -45,7 +45,8 @@ fn serve_link(edit connection: listener.Connection, folder: Path) {
   request = protocol.parse_request(line) else fail Refusal.bad_request
   match request {
     :get(link, buffer, path) => start(edit connection, folder, path, buffer, link, none)
-    :resume(link, buffer, held, path) => start(edit connection, folder, path, buffer, link, held)
+    :resume(link, buffer, prefix, path) =>
+      start(edit connection, folder, path, buffer, link, prefix)
     :join(link, id) => {
       (file, place) = join(folder, id, link)
       session.run(edit connection, place, file.reader())
@@ -53,14 +54,14 @@ fn serve_link(edit connection: listener.Connection, folder: Path) {
   }
 }
 
-// Starts a download, and serves its first link. `held` is none unless it's a resumed one.
+// Starts a download, and serves its first link. `prefix` is none unless it's a resumed one.
 fn start(
   edit connection: listener.Connection,
   folder: Path,
   path: Str,
   buffer: Buffer,
   link: LinkName,
-  held: Prefix?,
+  prefix: Prefix?,
 ) {
   // The id is drawn for this download, which is of the file and the buffer that were asked for.
   claim before state.State.start(id: id, origin: origin, buffer: size) {
@@ -68,7 +69,7 @@ fn start(
       and id == codec.hex(bytes)
       and size == buffer
       and origin.path == path
-      and origin.held == held?.size
+      and origin.held == prefix?.size
       and any source.open(_, opened) returned file {
         opened == path and origin.version == file.version
       }
@@ -76,16 +77,16 @@ fn start(
 
   // A resume only goes ahead once that version of the file has matched what the client holds.
   claim before state.State.start(origin: origin) {
-    if held is some(prefix) {
+    if prefix is some(offered) {
       any check.matches(reader, checked) returned true {
-        checked == prefix and reader.source.version == origin.version
+        checked == offered and reader.source.version == origin.version
       }
     }
   }
 
   // The rest is then read by the very reader that made the check.
   claim before sender.send_pieces(reader: reader) {
-    if held is not none {
+    if prefix is not none {
       any check.matches(checked) returned true { identical(checked, reader) }
     }
   }
@@ -93,13 +94,13 @@ fn start(
   if not config.has_memory_for_growth() { fail Refusal.full }
   file = source.open(folder, path)
   var reader = file.reader()
-  if held is some(prefix) {
-    progress.check_held(edit connection, edit reader, prefix)
+  if prefix is some(offered) {
+    progress.check_prefix(edit connection, edit reader, offered)
     if not config.has_memory_for_growth() { fail Refusal.full }  // A check can take hours.
   }
 
   id = codec.hex(Random.bytes(16))
-  origin = Origin { path, version: file.version, held: held?.size }
+  origin = Origin { path, version: file.version, held: prefix?.size }
   place = shared_state.change(Shared, (state, tx) => state.start(edit tx, id, origin, buffer, link))
   session.run(edit connection, place, reader)
 }
