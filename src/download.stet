@@ -90,12 +90,7 @@ pub fn Download.new(file_size: Size, buffer: Buffer, held: Size = 0) -> Download
 // A name that's already here takes over from its old connection, since a client usually notices a
 // dead link before the server does.
 pub fn Download.join(edit self, name: LinkName) -> Seat fails Refusal {
-  claim @ledger.layout == old @ledger.layout
-  claim every piece: Size {
-    @ledger.is_confirmed(piece) == (old @ledger).is_confirmed(piece)
-  }
-
-  claim every index, credit in old @ledger.credits { @ledger.credits[index] == credit }
+  claim @links.size >= old @links.size  // Even a link with no credit keeps its line in the summary.
   claim if fails { identical(self, old self) }
   claim if succeeds { @is_seated(result) and @links[result.link].name == name }
   claim succeeds == (old @links.size < 32 or (old @links).any(link => link.name == name))

@@ -51,6 +51,9 @@ pub spec fn are_idle(links: [Link]) -> Bool {
 fn bids_of(links: [Link], now: MonotonicTime) -> List<Bid> {
   claim is_one_each(result, links) and are_current(result, links, [], now)
   claim if links.any(link => link.is_active()) { not result.is_empty() }
+
+  // This follows from `are_current` and the claim on `Link.room`, but only where that call returns.
+  // The prover won't assume that in `plan`, which needs this to show that idle links get a piece.
   claim if are_idle(links) {
     every bid in result { bid.room > 0 }
   }

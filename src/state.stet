@@ -263,10 +263,7 @@ pub fn State.set_buffer(edit self, edit tx: Tx, place: Place, buffer: Buffer) {
     ledger = (old @entries).at(place.id).download.ledger
     link = (old self).link_at(place)
     buffer < size_of(ledger.layout, ledger.gap)
-      or link.flights.first() is some(oldest)
-        and any Clock.monotonic returned now {
-          oldest.given_at + 60s <= now and link.confirmed_at + 60s <= now
-        }
+      or any Clock.monotonic returned now { is_silent_for_a_minute(link, now) }
   }
 
   // Otherwise it becomes the whole download's buffer, and this connection owes one more answer.
@@ -327,13 +324,9 @@ pub fn State.should_stop_waiting(self, place: Place, patience: Duration) -> Bool
 }
 
 pub fn State.time_out_or_dispatch(edit self, edit tx: Tx, place: Place) {
-  // A link only times out when it's had a piece for a minute, and confirmed nothing in that time.
   claim if fails {
     link = (old @entries).at(place.id).download.links[place.seat.link]
-    link.flights.first() is some(oldest)
-      and any Clock.monotonic returned now {
-        oldest.given_at + 60s <= now and link.confirmed_at + 60s <= now
-      }
+    any Clock.monotonic returned now { is_silent_for_a_minute(link, now) }
   }
 
   if not @is_running(place) { return }
@@ -343,6 +336,14 @@ pub fn State.time_out_or_dispatch(edit self, edit tx: Tx, place: Place) {
 
 fn State.fail_if_silent(self, place: Place) {
   if @link_at(place).silence_left(Clock.monotonic()) <= 0s { fail Refusal.timed_out }
+}
+
+// The check on `fail_if_silent`: the link has had a piece for a minute, and confirmed nothing in
+// that time.
+spec fn is_silent_for_a_minute(link: Link, now: MonotonicTime) -> Bool {
+  link.flights.first() is some(oldest)
+    and oldest.given_at + 60s <= now
+    and link.confirmed_at + 60s <= now
 }
 
 // Call this once the connection is no longer running.
