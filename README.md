@@ -1,8 +1,12 @@
 # One Download, Several Links
 
-A TCP server that stripes one file across a caller's fast and slow connections. It measures each link, gives every piece to the one that should deliver it soonest, and sends a stalled link's pieces again when they hold up the rest. A summary shows what each link contributed. A download that's cut off can be resumed from what the client already holds.
+This is a TCP server that sends one file over several of a caller's internet connections at once. It's for a place such as a field office, which has a few mediocre connections and wants to use them together. Each of those is called a *link*.
+
+The server cuts the file into pieces, measures each link, and gives every piece to the link that should deliver it soonest. If a link stalls and holds up the rest, its pieces are sent again on the others, which is called a *rescue*. A summary at the end shows what each link contributed. A download that's cut off can be resumed from what the client already holds.
 
 ## Running it
+
+Build the server, and start it on a folder of files:
 
     stet build
     mkdir -p tmp/files && echo hello > tmp/files/hello.txt
@@ -10,7 +14,63 @@ A TCP server that stripes one file across a caller's fast and slow connections. 
 
 Anyone who can reach the port can read every file in that folder, and nothing is encrypted. There's no limit for each caller, so one caller can take every connection, and the others then get `error server full`. Keep the port from strangers.
 
-To try it, in another bash:
+## Fetching a file over two links
+
+examples/fetch.py is a whole client, for Python 3.10 or later. In another bash, make a file and fetch it over two links, named dsl and lte:
+
+    head -c 20000000 /dev/urandom > tmp/files/survey.bin
+    python3 examples/fetch.py 127.0.0.1:9000 survey.bin tmp/survey.copy dsl lte
+    cmp tmp/files/survey.bin tmp/survey.copy && echo identical
+
+That prints how many bytes each link brought. The shares differ from run to run:
+
+    link dsl useful 10485760 duplicate 0 unconfirmed 0
+    link lte useful 9514240 duplicate 0 unconfirmed 0
+    identical
+
+Here both links go through the same machine. To send each over its own internet connection, give it a local address that's routed that way, as in `dsl=192.168.1.2 lte=192.168.8.2`.
+
+## The protocol
+
+The client opens one connection on each of its links. Lines end in LF, and numbers are decimal counts of bytes. A line may have up to 8,192 bytes before its LF. One that's too long gets `error bad request`, or `error bad buffer` if it's a `buffer` line.
+
+| From | Line | Meaning |
+|-|-|-|
+| client | `get LINK BUFFER PATH` | The first line on the first link. BUFFER is how much the client can hold, counted from the first byte that it's missing |
+| client | `resume LINK BUFFER HAVE DIGEST PATH` | In place of `get`, when the client holds the file's first HAVE bytes. DIGEST is their SHA-256, as 64 hex digits in either case |
+| client | `join LINK ID` | The first line on each other link, at any time during the download |
+| server | `checking N` | Sent about once a second, after the first, while a resume is compared with the file. N bytes have been checked |
+| server | `download ID SIZE` | The answer to any of those first lines. SIZE is the whole file's |
+| server | `piece OFFSET LENGTH` | That many bytes of the file follow. OFFSET counts from the file's start, and a resume's pieces begin at HAVE |
+| client | `got OFFSET` | Confirms a whole piece. Confirm every piece, even a duplicate, in order and on the link that brought it |
+| client | `buffer N` | Makes N the whole download's BUFFER. Send it on any link that's been answered with `download`, before or between confirmations |
+| server | `buffer N` | The answer to each of those, in order and on that link alone. It comes between pieces, and before any on that link that the change makes room for |
+| server | `held HAVE` | Begins the summary of a resumed download, on every link |
+| server | `link LINK useful N duplicate N unconfirmed N` | One line of the summary, which every open link gets once the whole file is confirmed |
+| server | `done` | Ends the summary and the connection |
+| server | `error REASON` | Ends this connection. The download goes on over any others |
+
+LINK is the client's name for the link: 1 to 64 letters, digits or `-_.:`. To reconnect, join with the same name, which replaces the old connection and keeps its credit. Discard a piece that a closed connection cuts short.
+
+A link's bytes are *useful* if it was the first to confirm them, *duplicate* if it confirmed them later, and *unconfirmed* if they were sent on it but hadn't been confirmed there by the end. Held bytes are credited to no link, so they and the useful bytes add up to SIZE.
+
+### Errors
+
+REASON is `bad request`, `bad confirmation`, `bad buffer`, `no such file`, `no such download`, `too many links`, `replaced`, `file changed`, `file differs`, `can't read file`, `timed out`, `server full` or `shutting down`.
+
+If a line is refused, read on. The pieces that are on their way come first, each whole, then any answers to `buffer` lines, then the error and a clean close. That link leaves the download at once, so those pieces earn it nothing and the other links don't wait for it. A client that doesn't read them within 4 minutes may be reset.
+
+### The buffer
+
+To use every link fully, make BUFFER more than the links' combined speed times the longest round trip. With less, a slow link is given little, since it would hold up the others. If a link slows down and holds up the rest, its pieces are sent again on the others, so it costs little more than one that stops.
+
+The buffer can be changed at any time and as often as you like, and the last change that the server hears stands, whichever links come and go. Pieces keep the size that they began with, and at most 1,024 are out at once. So a download that began with 64 KiB has pieces of 2 KiB, and can use up to 2 MiB. A `buffer` line gets `error bad buffer` if it's malformed, or if N is too small for the first piece that's still missing, and the buffer then stays as it was. The line confirms nothing, and is ignored once the whole file is confirmed.
+
+A smaller buffer can't recall the pieces that were already sent, so keep room for those and confirm them as usual. On the link that asked, they all come before the answer. On the others they may come after it.
+
+### Trying it by hand
+
+With the server running as above, this fetches a file of one piece over one link:
 
     exec 3<>/dev/tcp/127.0.0.1/9000
     echo 'get dsl 65536 hello.txt' >&3; sleep 1; echo 'got 0' >&3; cat <&3
@@ -25,7 +85,11 @@ That prints this, with a different id:
 
 ## Resuming and checking
 
-To resume, send the size and the SHA-256 of what you hold. If a client left holes in its copy, cut that at the first one. This bash function resumes a copy over one link, on which pieces arrive in order:
+To resume, send the size and the SHA-256 of what you hold. If a client left holes in its copy, cut that at the first one.
+
+A resume goes ahead if the file's first HAVE bytes, as they are now, have that digest. Contents alone decide, so it works after a restart, and on a file that's been touched, republished or added to. It starts a new download with a new id. Keep both directions of the connection open during the check, since closing either ends it.
+
+This bash function resumes a copy over one link, on which pieces arrive in order:
 
     resume() {  # resume COPY PATH
       exec 3<>/dev/tcp/127.0.0.1/9000
@@ -66,42 +130,6 @@ A copy that isn't the start of the server's file gets `error file differs`, and 
 ## Moving a file that's being downloaded
 
 Open links finish if all that happens is that the file is moved once, replaced by a rename or removed, or that a folder above it is moved. Anything more, other than reading it, may end the download with `error file changed`, since a move can't always be told from an edit. For example, `mv sub/f f` is safe, but `mv sub/f f; rmdir sub` and `touch -a sub/f` aren't. The client should then resume, by the path that the file has now.
-
-## The protocol
-
-The client opens one connection on each of its links. Lines end in LF, and numbers are decimal counts of bytes. test/clients.py has a whole client.
-
-| From | Line | Meaning |
-|-|-|-|
-| client | `get LINK BUFFER PATH` | The first line on the first link. BUFFER is how much the client can hold, counted from the first byte that it's missing |
-| client | `resume LINK BUFFER HAVE DIGEST PATH` | In place of `get`, when the client holds the file's first HAVE bytes. DIGEST is their SHA-256, as 64 hex digits in either case |
-| client | `join LINK ID` | The first line on each other link, at any time during the download |
-| server | `checking N` | Sent about once a second, after the first, while a resume is compared with the file. N bytes have been checked |
-| server | `download ID SIZE` | The answer to any of those first lines. SIZE is the whole file's |
-| server | `piece OFFSET LENGTH` | That many bytes of the file follow. OFFSET counts from the file's start, and a resume's pieces begin at HAVE |
-| client | `got OFFSET` | Confirms a whole piece. Confirm every piece, even a duplicate, in order and on the link that brought it |
-| client | `buffer N` | Makes N the whole download's BUFFER. Send it on any link that's been answered with `download`, before or between confirmations |
-| server | `buffer N` | The answer to each of those, in order and on that link alone. It comes between pieces, and before any on that link that the change makes room for |
-| server | `held HAVE` | Begins the summary of a resumed download, on every link |
-| server | `link LINK useful N duplicate N unconfirmed N` | One line of the summary, which every open link gets once the whole file is confirmed |
-| server | `done` | Ends the summary and the connection |
-| server | `error REASON` | Ends this connection. The download goes on over any others |
-
-LINK is the client's name for the link: 1 to 64 letters, digits or `-_.:`. To reconnect, join with the same name, which replaces the old connection and keeps its credit. Discard a piece that a closed connection cuts short.
-
-A link's bytes are *useful* if it was the first to confirm them, *duplicate* if it confirmed them later, and *unconfirmed* if they were sent on it but hadn't been confirmed there by the end. Held bytes are credited to no link, so they and the useful bytes add up to SIZE.
-
-A resume goes ahead if the file's first HAVE bytes, as they are now, have that digest. Contents alone decide, so it works after a restart, and on a file that's been touched, republished or added to. It starts a new download with a new id. Keep both directions of the connection open during the check, since closing either ends it.
-
-REASON is `bad request`, `bad confirmation`, `bad buffer`, `no such file`, `no such download`, `too many links`, `replaced`, `file changed`, `file differs`, `can't read file`, `timed out`, `server full` or `shutting down`.
-
-If a line is refused, read on. The pieces that are on their way come first, each whole, then any answers to `buffer` lines, then the error and a clean close. That link leaves the download at once, so those pieces earn it nothing and the other links don't wait for it. A client that doesn't read them within 4 minutes may be reset.
-
-To use every link fully, make BUFFER more than the links' combined speed times the longest round trip. With less, a slow link is given little, since it would hold up the others. If a link slows down and holds up the rest, its pieces are sent again on the others, so it costs little more than one that stops.
-
-The buffer can be changed at any time and as often as you like, and the last change that the server hears stands, whichever links come and go. Pieces keep the size that they began with, and at most 1,024 are out at once. So a download that began with 64 KiB has pieces of 2 KiB, and can use up to 2 MiB. A `buffer` line gets `error bad buffer` if it's malformed, or if N is too small for the first piece that's still missing, and the buffer then stays as it was. The line confirms nothing, and is ignored once the whole file is confirmed.
-
-A smaller buffer can't recall the pieces that were already sent, so keep room for those and confirm them as usual. On the link that asked, they all come before the answer. On the others they may come after it.
 
 ## What's proved
 
