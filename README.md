@@ -131,68 +131,56 @@ A copy that isn't the start of the server's file gets `error file differs`, and 
 
 Open links finish if all that happens is that the file is moved once, replaced by a rename or removed, or that a folder above it is moved. Anything more, other than reading it, may end the download with `error file changed`, since a move can't always be told from an edit. For example, `mv sub/f f` is safe, but `mv sub/f f; rmdir sub` and `touch -a sub/f` aren't. The client should then resume, by the path that the file has now.
 
-## What's proved
+## What's proved, and what's only tested
 
-These hold for any order of joins, losses, confirmations and changes of buffer. The *gap* is the first piece that's still missing, and the *window* is the pieces from there on that may be sent now. A *stalled* link is one whose pieces have been offered to the others.
+NOTES.md lists twelve rules that must always hold. This is how far each is proved:
 
-The proofs share three limits:
-- They're mostly about the server's record of a download. That each of your lines reaches that record just as you sent it, and that the replies reach you, is only tested.
-- They take the record's word for which connections have been replaced. That reconnecting does replace the old connection is only tested.
-- They're about the calls that return. The code isn't proved free of panics.
+| Rule | How far it's proved |
+|-|-|
+| 1. You're sent no more than your buffer holds | It's proved |
+| 2. You get the whole file while one link survives | It's proved that nothing is lost, but only tested that the download finishes |
+| 3. Each byte is credited once | It's proved |
+| 4. Each piece goes to the link that should deliver it soonest | The choice is proved, but the predictions behind it are only tested |
+| 5. All pieces come from one version of the file | It's proved that every read is checked, but that check misses a few kinds of edit |
+| 6. Nobody reads outside the folder, or joins without the id | The id is proved, and the path is checked at each open |
+| 7. A resume needs the start of that very version | It's proved, but for the edits that rule 5 misses |
+| 8. You're sent no byte that you hold | It's proved |
+| 9. Changing your buffer affects nobody else | It's proved of their downloads' records, but only tested of their speed |
+| 10. A link that slows costs little more than one that stops | It's only tested |
+| 11. A buffer that keeps changing costs little | It's only tested |
+| 12. A refused line gets whole pieces, your answers and then the error | It's only tested |
 
-**The buffer**
-- A connection only starts on a piece that fits in the current buffer, counted from the gap, and that has no byte that you held.
-- A download keeps its HAVE and its piece size, and keeps its buffer until a change is accepted.
-- The window has at most 1,024 pieces, however large the buffer is. That it has as many as fit is only tested.
-- Each piece that a connection starts on is written at most once, as its header and the bytes that were read for it. The loop that sends pieces writes nothing else but answers to `buffer` lines, and stops once a write has failed.
+The proofs hold for any order of joins, losses, confirmations and changes of buffer, but they share three limits. They're mostly about the server's record of a download, so it's only tested that each of your lines reaches that record just as you sent it, and that the replies reach you. They take the record's word for which connections have been replaced, so it's only tested that reconnecting does replace the old one. And they don't show that the code never panics, since they're about the calls that return.
 
-**Changing the buffer**
-- An accepted change makes N the download's buffer. It alters no other download's record, no credit, and no piece that's already sent.
-- The buffer always has room for the piece at the gap. A change that reaches the record is only refused if that piece wouldn't fit, or its link has timed out.
-- A change that's refused leaves the download as it was. So does one that's heard after the file is complete or the connection is replaced.
-- Each accepted change queues one answer on its own connection, in order. That connection starts on no further piece until those are written. If it ends first, they may be lost.
+### Rule by rule
 
-**Resuming**
-- A resume only starts a download once its check has matched the HAVE and DIGEST that were parsed from its line. The download is of the version that was checked, and its first link reads on from the same open file. Other links need that version to join.
-- If the file's contents stay the same throughout, a check that finishes matches exactly when the file has HAVE bytes and their SHA-256 is DIGEST. Noticing that they didn't stay the same is described under "Files and ids", with its limits below.
-- Starting a download changes none with another id.
+**Your buffer (rules 1 and 8).** A connection only starts on a piece that has no byte that you held, and that fits in your current buffer, counted from the first byte that you're missing. It writes that piece at most once, as its header and the bytes that were read for it. Between pieces it writes only answers to `buffer` lines, and it sends no more pieces once a write has failed. At most 1,024 pieces may be out at once, but it's only tested that as many as fit are allowed.
 
-**Losing a link**
-- A piece only counts as delivered when a link that carries it confirms it, and the download is complete exactly when every piece is.
-- While another link remains, losing one keeps the download, with all that's been delivered and credited. Nothing but the loss of a link removes a download.
-- A link only times out once it has had a piece for 60 s, and the record shows no confirmation in that time. That each confirmation restarts that clock, and that no other limit closes a slow link, is only tested.
-- Every undelivered piece in the window is offered to the scheduler, unless a link that's neither lost nor stalled carries it.
-- After every change to the server's state, each unfinished download has a piece assigned to a link that isn't lost. That link may be stalled, so this doesn't prove that the download finishes.
+**Changing it (rules 1, 9 and 12).** An accepted change becomes your download's buffer until the next, and alters no other download, no credit, no piece that's already sent, and neither HAVE nor the size of the pieces. A change that reaches the record is only refused if the first missing piece wouldn't fit, or its link has timed out. One that's refused, or that comes after the file is complete or the connection is replaced, leaves the download as it was. Each accepted change queues one answer on its own connection, in order, and that connection starts on no further piece until those are written. The proof allows them to be lost if it ends first, so it's only tested that they come before the summary or an error. It's also only tested that new room is used at once, and that a flood of changes takes little memory and shares the one core like any other busy caller.
 
-**Credit**
-- A piece is credited to the first link that confirms it, and a later copy only adds to its link's duplicates. No other change to a download's record alters a credit.
-- A connection's pieces count as sent on its own link, and its confirmations change no other link's credit. One that's lost or replaced earns nothing more.
-- The summary that a connection is handed has those counts for every link, and its held and useful bytes add up to the file's size. It has a held count exactly when the download was resumed.
-- A link's useful, duplicate and unconfirmed bytes add up to all that was handed to its connections, through any reconnects. None of them is negative.
+**Losing a link (rule 2).** A piece only counts as delivered when a link that carries it confirms it, and the download is complete exactly when every piece is. Only the loss of its last link removes a download, and until then it keeps all that's been delivered and credited. Every missing piece that may be sent is offered to the links, unless one that's neither lost nor being rescued carries it. An unfinished download always has a piece assigned to a link that isn't lost, but that link may be stalled, so this doesn't prove that it finishes. A link only times out once it has had a piece for 60 s, and the record shows no confirmation in that time. It's only tested that each confirmation restarts that clock, that `buffer` lines don't, and that no other limit closes a slow link.
 
-**Scheduling.** These take the server's measured round trips and predicted arrival times as given, and also its rules for how many pieces a link may hold and when it's due to be measured.
-- Each time that it schedules, the waiting pieces are taken in order. Each goes to the link that's predicted to deliver it soonest, or waits if that link is full. Stalled links are left out, and the last waiting piece may instead go to a link that's due to be measured.
-- No link is given a piece that's delivered, or that's carried by a link that's neither lost nor stalled.
-- A link is marked as stalled exactly when it carries the gap, holds up the rest and is due for a rescue, by the rules in NOTES.md. That never happens to the last working link.
-- Only a join or the sending of a piece alters the record of when a link was last measured, so no change of buffer restarts that clock.
+**Credit (rule 3).** A piece is credited to the first link that confirms it, a later copy only adds to its own link's duplicates, and nothing else alters a credit. A connection that's lost or replaced earns nothing more. The summary has those counts for every link, and says what was held exactly when the download was resumed. Its held and useful bytes add up to the file's size. Each link's three counts are never negative, and add up to all that was handed to its connections, through any reconnects.
 
-**Files and ids**
-- A read only returns bytes if the file's identity, size and modification time, looked up afterward, are those that the link opened. Its change time has to match too, except once when the file is found moved and once when it's found removed.
-- A link only joins with a download's exact id, and having opened the same version of its file.
-- Each id is 16 fresh bytes from the system's random source.
-- Only src/source.stet reads files, and it opens each served file through Stet's `io.Folder`.
+**Choosing links (rule 4).** The waiting pieces are taken in order, and each goes to the link that's predicted to deliver it soonest, or waits if that link is full. Links that are being rescued are left out, and the last piece may instead go to a link that's due to be measured. No link is given a piece that's been delivered, or that's carried by a link that's neither lost nor being rescued. A link is rescued exactly when the rule in NOTES.md says so, and never if it's the last working one. These proofs take as given the measured round trips, the predicted arrivals, how many pieces a link may hold and when it's due to be measured, all of which are only tested.
 
-## What's checked at run time
+**One version of the file (rule 5).** A read only returns bytes if the file's identity, size and modification time, looked up afterward, are those that the link opened. Its change time has to match too, except once when the file is found moved and once when it's found removed. Telling a move from an edit, or from a move of the folder, is only tested. A link can only join if it has opened the same version as the others.
 
-- `io.Folder` checks at each open that the path stays inside the folder, and follows no symbolic link.
-- Versions are told apart by the file's size and times, and not by its contents. That misses an edit that leaves the times alone: one within a tick of the disk's clock after the last change, a write that was under way when the file was opened, or one through a memory mapping. It also misses one that keeps the size and puts the modification time back, if the file loses its name too. Such an edit can also slip past a resume's check. A download that misses one ends in `done` with a mixed file, and checking the finished file reveals that.
+Versions aren't told apart by their contents, so the server misses an edit that leaves the times alone. That's one within a tick of the disk's clock after the last change, a write that was under way when the file was opened, or one through a memory mapping. It also misses one that keeps the size and puts the modification time back, if the file loses its name too. Such an edit can also slip past a resume's check. A download that misses one ends in `done` with a mixed file, and checking the finished file reveals that.
 
-## What's only tested
+**Access (rule 6).** A link only joins with a download's exact id, which is 16 fresh bytes from the system's random source. Every served file is opened through Stet's `io.Folder`. That checks at each open that the path stays inside the folder, and follows no symbolic link.
 
-- Measuring links and predicting arrivals, and so that a download does finish, and how fast. These run against modeled links that stall, pause and close (src/schedule.tests), and against generated joins, losses, reconnects and changes of buffer (src/state.tests). No real slow link has been tried.
-- That a link that slows costs little more than one that stops, and that a buffer that keeps changing costs little more than the smallest of its sizes. On generated links and buffers, each has to come within 10% plus 3 s (src/schedule.tests).
-- That a refused line is followed by whole pieces, the answers that are owed, the error and a clean close, and that this holds up neither the other links nor a shutdown. These run on a simulated network (src/talk.tests) and, but for the shutdown, on real sockets (test/refusals.py).
-- Telling a rename of the file from an edit, or from a move of its folder, on a fake disk (src/source.tests) and a real one (test/served_files.py).
-- A check's `checking` lines, that it leaves room for other callers, that it stops on a close or a shutdown, and its memory. These run on a slow fake disk (src/talk.tests) and a real one (test/resume.py, up to 5 GiB, and 200 checks at once). test/readme.py runs the commands under "Resuming and checking".
-- That new room is used at once, that `buffer` lines don't put off a timeout, and that answers which are still owed come before the summary or an error. Also that a flood of those lines takes little memory, and shares the one core like any other busy caller. These run on a simulated network (src/main.tests and src/talk.tests) and on real sockets (test/buffer.py, up to 32 links).
-- The rest of what's between the server's state and the network: reading and wording lines, matching each connection to its download, link and open file, noticing a lost or silent link, waking a link that has something to send, getting the last line to a slow link, and answering new callers under load. These run on a simulated network (src/main.tests, and src/talk.tests for slow readers) and on real sockets (test/links.py, up to 1 GiB over 32 links).
+**Resuming (rule 7).** A resume only starts a download once its check has matched the HAVE and DIGEST that were parsed from its line, and starting one changes no download with another id. The download is of the version that was checked, and its first link reads on from the same open file. If the file's contents stay the same throughout, a check that finishes matches exactly when the file has HAVE bytes and their SHA-256 is DIGEST. The `checking` lines are only tested, and so are a check's memory, that it leaves room for other callers, and that it stops on a close or a shutdown.
+
+**Speed (rules 10 and 11).** In the tests, "little" means within 10% plus 3 s, on generated links and buffers. It's proved that no change of buffer alters the record of when a link was last measured, but nothing is proved about how long a download takes. No real slow link has been tried.
+
+**Refusals (rule 12).** The tests also show that a refusal holds up neither the other links nor a shutdown. Only a simulated network is used for that shutdown.
+
+All else between the record and the network is only tested too. That's reading and wording lines, matching each connection to its download, link and open file, noticing a lost or silent link, waking a link that has something to send, getting the last line to a slow link, and answering new callers under load.
+
+### Running the checks
+
+    stet prove --thorough
+    stet test --thorough --scripts
+
+The tests in src/ use a simulated network, disk and clock. They include modeled links that stall, slow, pause and close, and generated joins, losses, reconnects and changes of buffer. The scripts in test/ run the built server on real sockets and a real disk, with up to 1 GiB over 32 links, a check of 5 GiB, and 200 checks at once. They also run this page's examples.
