@@ -41,7 +41,7 @@ The *gap* is the first piece that's still missing.
 **How a link ends**
 - A link that has a piece to confirm, and confirms nothing for 60 s, is closed, however many `buffer` lines it sends.
 - A link that closes its sending side drops out of its download at once, like one whose line is refused. Whatever follows a refused line is ignored.
-- However a link ends, the pieces on their way and its answers come before the summary or an error. The server waits at least 4 minutes for those while the link confirms one each minute, and a link that needs longer may be reset. So is one that times out, or meets a shutdown, while a write is waiting for it.
+- However a link ends, the pieces on their way and its answers come before the summary or an error. The server waits at least 4 minutes for those while the link confirms one each minute, and a link that needs longer may be reset. One that times out, or meets a shutdown, while a write is waiting for it is reset.
 
 **Files**
 - Symbolic links, folders and files that the server may not read all get `no such file`. Names that start with a dot are served, and so is a file that's open for writing. A name that isn't UTF-8 gets `bad request`.
